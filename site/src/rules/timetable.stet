@@ -1,0 +1,66 @@
+// The working day, and what the player sets for each hour of it: two fares and how often cars run.
+import json { Json }
+
+pub const opening_hour = 6
+pub const hour_count = 16
+pub const closing_minute = hour_count * 60
+
+// Every hour's last car leaves at five to, so that it's in by the time that the fares change.
+pub const last_car_minute = 55
+pub const trip_minutes = 5
+
+pub const lowest_fare = -25
+pub const highest_fare = 70
+pub const fare_step = 5
+pub const most_trips = 6
+
+// Hours and minutes are counted from opening time.
+pub type Hour = Int where 0 <= it < hour_count
+
+// A fare is in cents. If it's negative, the railway pays the rider.
+pub type Fare = Int where lowest_fare <= it <= highest_fare
+pub type TripCount = Int where 0 <= it <= most_trips
+
+pub type Direction = down | up
+
+pub data Service is Json { down_fare: Fare, up_fare: Fare, trips: TripCount }
+
+pub data Departure { minute: Int, down_fare: Int, up_fare: Int }
+
+pub data Timetable is Json { hours: List<Service> } where hours.size == hour_count
+
+// The timetable that the last owner left behind.
+pub fn Timetable.new() -> Timetable {
+  Timetable { hours: List.filled(hour_count, Service { down_fare: 15, up_fare: 15, trips: 3 }) }
+}
+
+pub fn Departure.fare(self, direction: Direction) -> Int {
+  match direction {
+    :down => @down_fare
+    :up => @up_fare
+  }
+}
+
+// The first car that leaves at this minute or later, with the fares of the hour that it leaves in.
+pub fn Timetable.next_departure(self, minute: Size) -> Departure? {
+  claim if result is some(car) {
+    minute <= car.minute < closing_minute
+      and @hours[car.minute / 60].trips > 0
+      and car.down_fare == @hours[car.minute / 60].down_fare
+      and car.up_fare == @hours[car.minute / 60].up_fare
+  }
+
+  for hour in minute / 60..hour_count {
+    Service { down_fare, up_fare, trips } = @hours[hour]
+    for cars_after in reverse 0..trips {
+      leaves = hour * 60 + last_car_minute - cars_after * (60 / trips)
+      if leaves >= minute { return Departure { minute: leaves, down_fare, up_fare } }
+    }
+  }
+
+  none
+}
+
+pub fn clock_time(minute: Int) -> Text {
+  "{(opening_hour + minute / 60).zero_pad(2)}:{(minute % 60).zero_pad(2)}"
+}
