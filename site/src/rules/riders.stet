@@ -1,0 +1,36 @@
+// One person or cartload, and the choice between the railway and the stairs.
+import ./crowds { Crowd }
+import ./timetable { Departure }
+
+pub type Kilograms = Int where 1 <= it <= 1000
+
+// `limit` is the most that this rider will bear, in cents. A minute's wait counts as a cent.
+pub data Rider { crowd: Crowd, kg: Kilograms, arrived: Int, limit: Int }
+
+pub data Walker { rider: Rider, left: Int }
+
+// The wait runs from when the rider came, so it counts any cars that have left without them.
+pub fn Rider.will_ride(self, fare: Int, leaves: Int) -> Bool {
+  claim result == not (fare + (leaves - @arrived) > @limit)
+
+  wait = leaves - @arrived
+  fare + wait <= @limit
+}
+
+pub fn Rider.will_wait_for(self, next: Departure?) -> Bool {
+  car = next else return false
+  @will_ride(car.fare(@crowd.direction), car.minute)
+}
+
+pub fn total_kg(riders: [Rider]) -> Int { riders.sum(rider => Int(rider.kg)) }
+
+// Sends to the stairs those in a queue for whom the next car isn't worth it, and returns them.
+pub fn take_the_stairs(edit queue: List<Rider>, next: Departure?) -> List<Rider> {
+  claim result == (old queue).filter(rider => not rider.will_wait_for(next))
+  claim queue == (old queue).filter(rider => rider.will_wait_for(next))
+  claim queue.size + result.size == (old queue).size
+
+  leaving = queue.filter(rider => not rider.will_wait_for(next))
+  queue.retain(rider => rider.will_wait_for(next))
+  leaving
+}
