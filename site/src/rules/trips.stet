@@ -1,0 +1,87 @@
+// The operator's job: who boards, how much water goes in, and whether the cars may go.
+import ./balance { bucket_kg, buckets_needed, buckets_to_spare, outweighs }
+import ./reservoir { Reservoir }
+import ./riders { Rider, total_kg }
+import ./timetable { Departure }
+
+// The cars and their gear. Tanks are measured in buckets, and a cart takes a place as a person
+// does.
+pub data Rig { places: Size, tank: Size, return_tank: Size, margin_kg: Size }
+
+// `poured` buckets ride down in the upper car's tank, and `returned` ones ride up in the lower
+// car's.
+pub type Trip {
+  pub readonly departure: Departure,
+  pub readonly down: List<Rider>,
+  pub readonly up: List<Rider>,
+  pub readonly margin_kg: Int,
+  pub readonly poured: Int,
+  pub readonly returned: Int,
+}
+  claim @poured >= 0 and @returned >= 0
+  // The descending car outweighs the rising one by the margin.
+  claim outweighs(
+    total_kg(@down) + @poured * bucket_kg,
+    total_kg(@up) + @returned * bucket_kg,
+    @margin_kg,
+  )
+  // No smaller number of buckets would have done.
+  claim every fewer in 0..@poured {
+    not outweighs(total_kg(@down) + fewer * bucket_kg, total_kg(@up), @margin_kg)
+  }
+  // Nobody is carried whose fare and wait come to more than their limit.
+  claim every rider in @down { rider.will_ride(@departure.down_fare, @departure.minute) }
+  claim every rider in @up { rider.will_ride(@departure.up_fare, @departure.minute) }
+
+// Loads both cars from the front of their queues. If there isn't the water to lift everyone, the
+// last to come are left. It's none if nobody at all can be carried.
+pub fn load(
+  rig: Rig,
+  water: Reservoir,
+  departure: Departure,
+  top: [Rider],
+  foot: [Rider],
+) -> Trip? {
+  proved require every rider in top { rider.will_ride(departure.down_fare, departure.minute) }
+  proved require every rider in foot { rider.will_ride(departure.up_fare, departure.minute) }
+  spec descending = top[..min(rig.places, top.size)]
+  spec heaviest_kg = total_kg(descending) + min(rig.tank, water.level) * bucket_kg
+  claim if result is some(trip) {
+    trip.departure == departure
+      and trip.margin_kg == rig.margin_kg
+      and trip.down == descending
+      and trip.up.size <= min(rig.places, foot.size)
+      and trip.up == foot[..trip.up.size]
+      and trip.poured <= min(rig.tank, water.level)
+      and trip.returned <= min(rig.return_tank, water.room())
+  }
+
+  // Nobody is left at the foot who had a place, and could have been lifted in their turn.
+  claim every count in 1..=min(rig.places, foot.size) {
+    if outweighs(heaviest_kg, total_kg(foot[..count]), rig.margin_kg) {
+      result is some(trip) and trip.up.size >= count
+    }
+  }
+
+  // Nor is anyone left at the top for want of someone to lift.
+  claim if descending.size > 0 and outweighs(heaviest_kg, 0, rig.margin_kg) { result is not none }
+
+  down = top[..min(rig.places, top.size)]
+  down_kg = total_kg(down)
+  for count in reverse 0..=min(rig.places, foot.size) {
+    up = foot[..count]
+    poured = buckets_needed(down_kg, total_kg(up), rig.margin_kg)
+    if poured > min(rig.tank, water.level) { continue }
+    if down.is_empty() and up.is_empty() { return none }
+
+    spare = buckets_to_spare(down_kg, total_kg(up), rig.margin_kg)
+    returned = min(spare, min(rig.return_tank, water.room()))
+    return Trip { departure, down, up, margin_kg: rig.margin_kg, poured, returned }
+  }
+
+  none
+}
+
+pub fn Trip.fares(self) -> Int {
+  @down.size * @departure.down_fare + @up.size * @departure.up_fare
+}
