@@ -7,7 +7,14 @@ pub type Kilograms = Int where 1 <= it <= 1000
 // `limit` is the most that this rider will bear, in cents. A minute's wait counts as a cent.
 pub data Rider { crowd: Crowd, kg: Kilograms, arrived: Int, limit: Int }
 
-pub data Walker { rider: Rider, left: Int }
+// Someone who took the stairs at the minute `left`, when the next car was `refused`.
+pub type Walker {
+  pub readonly rider: Rider,
+  pub readonly left: Int,
+  pub readonly refused: Departure?,
+}
+  // Nobody walks for whom the next car was worth it.
+  claim not @rider.will_wait_for(@refused)
 
 // The wait runs from when the rider came, so it counts any cars that have left without them.
 pub fn Rider.will_ride(self, fare: Int, leaves: Int) -> Bool {
@@ -25,12 +32,20 @@ pub fn Rider.will_wait_for(self, next: Departure?) -> Bool {
 pub fn total_kg(riders: [Rider]) -> Int { riders.sum(rider => Int(rider.kg)) }
 
 // Sends to the stairs those in a queue for whom the next car isn't worth it, and returns them.
-pub fn take_the_stairs(edit queue: List<Rider>, next: Departure?) -> List<Rider> {
-  claim result == (old queue).filter(rider => not rider.will_wait_for(next))
+pub fn take_the_stairs(edit queue: List<Rider>, now: Int, next: Departure?) -> List<Walker> {
   claim queue == (old queue).filter(rider => rider.will_wait_for(next))
+  claim every walker in result { walker.refused == next }
   claim queue.size + result.size == (old queue).size
 
-  leaving = queue.filter(rider => not rider.will_wait_for(next))
-  queue.retain(rider => rider.will_wait_for(next))
+  var staying = List<Rider>(), leaving = List<Walker>()
+  for rider in queue {
+    if rider.will_wait_for(next) {
+      staying.push(rider)
+    } else {
+      leaving.push(Walker { rider, left: now, refused: next })
+    }
+  }
+
+  queue = staying
   leaving
 }

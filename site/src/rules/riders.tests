@@ -22,6 +22,6 @@ test "nobody waits once the last car has gone" {
 test "those who stay keep their places" {
   (first, second, third) = (rider(:fish, 0, 60), rider(:fish, 5, 40), rider(:fish, 10, 50))
   var queue: List<Rider> = [first, second, third]
-  expect take_the_stairs(edit queue, car) == [second]
+  expect take_the_stairs(edit queue, 12, car) == [Walker { rider: second, left: 12, refused: car }]
   expect queue == [first, third]
 }

@@ -85,3 +85,5 @@ pub fn load(
 pub fn Trip.fares(self) -> Int {
   @down.size * @departure.down_fare + @up.size * @departure.up_fare
 }
+
+pub fn Trip.riders(self) -> Int { @down.size + @up.size }

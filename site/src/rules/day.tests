@@ -1,0 +1,70 @@
+import ./crowds { Crowd }
+import ./habits { Habits }
+import ./timetable { Service, hour_count }
+import ./town { Town }
+import ./weather { Weather }
+import ./works { Work }
+
+const small_cars = Rig { places: 2, tank: 30, return_tank: 0, margin_kg: 120 }
+
+fn all_day(down_fare: Int, up_fare: Int, trips: Int) -> Timetable {
+  Timetable { hours: List.filled(hour_count, Service { down_fare, up_fare, trips }) }
+}
+
+fn rider(crowd: Crowd, arrived: Int, limit: Int) -> Rider {
+  Rider { crowd, kg: 80, arrived, limit }
+}
+
+fn small_day(level: Size, spring: Size, arrivals: List<Rider>) -> Day {
+  Day(small_cars, Reservoir(100, level), spring, arrivals)
+}
+
+test "a paid rider down saves four buckets" {
+  riders: List<Rider> = [rider(:stone, 20, -5), rider(:fish, 20, 60)]
+  unpaid = small_day(50, 0, riders).played_out(all_day(0, 40, 2))
+  paid = small_day(50, 0, riders).played_out(all_day(-10, 40, 2))
+  expect (unpaid.water.level, unpaid.profit(), unpaid.walkers.size) == (40, 10, 1)
+  expect (paid.water.level, paid.profit(), paid.walkers.size) == (44, 0, 0)
+}
+
+test "those left by a full car wait for the next, or walk if that's too long" {
+  riders = [60, 60, 64, 65].map(limit => rider(:bread, 0, limit))
+  day = small_day(50, 0, riders).played_out(all_day(10, 10, 2))
+  expect day.trips.map(trip => (trip.departure.minute, trip.down.size)) == [(25, 2), (55, 1)]
+  expect day.walkers.map(walker => (walker.rider.limit, walker.left)) == [(64, 26)]
+  expect day.holdups == [Holdup { minute: 25, riders: 2, short_of: :places }]
+}
+
+test "a dry railway stands until the spring has made up the weight" {
+  day = small_day(0, 12, [rider(:fish, 0, 99)]).played_out(all_day(0, 0, 2))
+  expect day.holdups == [Holdup { minute: 25, riders: 1, short_of: :water }]
+  expect day.trips.map(trip => (trip.departure.minute, trip.poured)) == [(55, 10)]
+}
+
+test "raising a fare sends those who are already waiting to the stairs" {
+  var day = small_day(50, 0, [rider(:fish, 0, 40)])
+  day.play_minute(all_day(0, 15, 2))
+  expect day.foot.size == 1
+  day.play_minute(all_day(0, 20, 2))
+  expect day.foot.is_empty() and day.walkers.size == 1
+}
+
+test "empty cars don't run, and the spring gives its hourly due" {
+  day = small_day(0, 5, []).played_out(all_day(0, 0, 6))
+  expect day.trips.is_empty() and day.holdups.is_empty() and day.water.level == 80
+}
+
+test "by closing time, each of the town's riders has ridden or walked just once" (
+  hours: [Service; 16],
+  built: List<Work>,
+  weather: Weather,
+) {
+  riders = Town { habits: Habits(), built, weather }.arrivals()
+  day = Day(works.rig(built), Reservoir(80, 80), weather.spring, riders)
+    .played_out(Timetable { hours })
+  crossed =
+    day.trips.flat_map(trip => trip.down + trip.up) + day.walkers.map(walker => walker.rider)
+  describe = crossed.map(rider => (rider.arrived, Int(rider.crowd), rider.kg, rider.limit))
+  expect describe.sorted()
+    == riders.map(rider => (rider.arrived, Int(rider.crowd), rider.kg, rider.limit)).sorted()
+}
