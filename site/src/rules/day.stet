@@ -4,7 +4,8 @@ import ./riders { Rider, Walker, take_the_stairs }
 import ./timetable { Departure, Timetable, closing_minute }
 import ./trips { Rig, Trip, load }
 
-const trip_cost = 30
+// Wages and wear, in cents.
+pub const trip_cost = 30
 
 pub type Shortage = places | water
 

@@ -1,0 +1,88 @@
+// A day's figures. A rider counts in the hour that they board, or give up.
+import ./balance { bucket_kg }
+import ./crowds { Crowd }
+import ./day { Day, Shortage, trip_cost }
+import ./timetable { Direction, Hour, hour_count }
+
+pub data Flow { rode: Size = 0, rode_kg: Int = 0, walked: Size = 0, walked_kg: Int = 0 }
+
+pub data Tally {
+  // There's a flow for each crowd, in the order of `Crowd.all`.
+  flows: List<Flow> = List.filled(Crowd.all.size, Flow {}),
+  trips: Int = 0,
+  margins_kg: Int = 0,
+  poured: Int = 0,
+  returned: Int = 0,
+  fares: Int = 0,
+  shortages: List<Shortage> = [],
+}
+
+pub data Report { whole_day: Tally, hours: List<Tally> }
+
+pub fn Report.new(day: Day) -> Report {
+  Report {
+    whole_day: tally(day, _ => true),
+    hours: List.filled_by(hour_count, hour => tally(day, minute => minute / 60 == hour)),
+  }
+}
+
+pub fn Report.rode(self, crowd: Crowd, hour: Hour) -> Size { @hours[hour].of(crowd).rode }
+
+fn tally(day: Day, includes: fn(Int) -> Bool) -> Tally {
+  var sum = Tally {}
+  for trip in day.trips {
+    if not includes(trip.departure.minute) { continue }
+    sum.trips += 1
+    sum.margins_kg += trip.margin_kg
+    sum.poured += trip.poured
+    sum.returned += trip.returned
+    sum.fares += trip.fares()
+    for rider in trip.down + trip.up {
+      edit flow = sum.flows[Int(rider.crowd)]
+      flow.rode += 1
+      flow.rode_kg += rider.kg
+    }
+  }
+
+  for walker in day.walkers {
+    if not includes(walker.left) { continue }
+    edit flow = sum.flows[Int(walker.rider.crowd)]
+    flow.walked += 1
+    flow.walked_kg += walker.rider.kg
+  }
+
+  for holdup in day.holdups {
+    if includes(holdup.minute) { sum.shortages.push_unique(holdup.short_of) }
+  }
+
+  sum
+}
+
+pub fn Tally.of(self, crowd: Crowd) -> Flow { @flows[Int(crowd)] }
+
+pub fn Tally.going(self, direction: Direction) -> Flow {
+  flows = Crowd.all.filter(crowd => crowd.direction == direction).map(crowd => @of(crowd))
+  Flow {
+    rode: flows.sum(flow => flow.rode),
+    rode_kg: flows.sum(flow => flow.rode_kg),
+    walked: flows.sum(flow => flow.walked),
+    walked_kg: flows.sum(flow => flow.walked_kg),
+  }
+}
+
+pub fn Tally.rode(self) -> Int { @flows.sum(flow => flow.rode) }
+pub fn Tally.walked(self) -> Int { @flows.sum(flow => flow.walked) }
+pub fn Tally.running_costs(self) -> Int { @trips * trip_cost }
+pub fn Tally.profit(self) -> Int { @fares - @running_costs() }
+
+// The percentage of the lifting that was done by downhill traffic, and not by the spring's water.
+// Water that the return tank brought back was lifted by that traffic, so it counts in its favor.
+pub fn Tally.balance(self) -> Int {
+  claim 0 <= result <= 100
+
+  up_kg = @going(:up).rode_kg
+  if up_kg == 0 { return 0 }
+  lifted_kg = up_kg + @margins_kg
+  water_kg = (@poured - @returned) * bucket_kg
+  ((lifted_kg - water_kg) * 100 / lifted_kg).clamp(0, 100)
+}
