@@ -31,7 +31,7 @@ pub data Timetable is Json { hours: List<Service> } where hours.size == hour_cou
 
 // The timetable that the last owner left behind.
 pub fn Timetable.new() -> Timetable {
-  Timetable { hours: List.filled(hour_count, Service { down_fare: 15, up_fare: 15, trips: 3 }) }
+  Timetable { hours: List.filled(hour_count, Service { down_fare: 15, up_fare: 30, trips: 3 }) }
 }
 
 pub fn Departure.fare(self, direction: Direction) -> Int {

@@ -9,7 +9,7 @@ test "an attraction doubles its own crowd and no other" {
 }
 
 test "the weather moves sightseers, but bread goes out whatever it is" {
-  expect Weather.all.map(weather => town(weather).turnout(:sightseers, 13)) == [17, 8, 23]
+  expect Weather.all.map(weather => town(weather).turnout(:sightseers, 13)) == [22, 11, 30]
   expect Weather.all.map(weather => town(weather).turnout(:bread, 0)) == [14, 14, 14]
 }
 

@@ -6,19 +6,19 @@ import ./trips { Rig }
 pub type Site = line | hilltop | harbor
 
 pub table Work | label: Str       | site: Site | dollars: Size {
-  cistern      | "Stone cistern"  | :line      | 30
-  basin        | "Deep basin"     | :line      | 110
-  mill_pond    | "Mill pond"      | :line      | 260
-  long_cars    | "Long cars"      | :line      | 80
-  saloon_cars  | "Saloon cars"    | :line      | 320
-  return_tank  | "Return tank"    | :line      | 120
-  bearings     | "Ball bearings"  | :line      | 150
-  bakehouse    | "Bakehouse"      | :hilltop   | 70
-  tea_garden   | "Tea garden"     | :hilltop   | 100
-  observatory  | "Observatory"    | :hilltop   | 280
-  market       | "Market hall"    | :harbor    | 130
-  sea_baths    | "Sea baths"      | :harbor    | 60
-  pavilion     | "Dance pavilion" | :harbor    | 180
+  cistern      | "Stone cistern"  | :line      | 25
+  basin        | "Deep basin"     | :line      | 90
+  mill_pond    | "Mill pond"      | :line      | 200
+  long_cars    | "Long cars"      | :line      | 70
+  saloon_cars  | "Saloon cars"    | :line      | 260
+  return_tank  | "Return tank"    | :line      | 100
+  bearings     | "Ball bearings"  | :line      | 120
+  bakehouse    | "Bakehouse"      | :hilltop   | 60
+  tea_garden   | "Tea garden"     | :hilltop   | 90
+  observatory  | "Observatory"    | :hilltop   | 220
+  market       | "Market hall"    | :harbor    | 110
+  sea_baths    | "Sea baths"      | :harbor    | 50
+  pavilion     | "Dance pavilion" | :harbor    | 140
 }
 
 pub Work is Json

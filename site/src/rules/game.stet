@@ -1,0 +1,96 @@
+// The railway as it stands one morning, which is all that has to be saved.
+import json { Json }
+import ./charter { Goal }
+import ./day { Day }
+import ./habits { Habits }
+import ./report { Report }
+import ./reservoir { Reservoir }
+import ./timetable { Timetable, hour_count }
+import ./town { Town }
+import ./weather { DayNumber, Weather, weather_on }
+import ./works { Work }
+
+const night_hours = 24 - hour_count
+const days_remembered = 100
+
+pub data PastDay is Json { number: DayNumber, rode: Int, walked: Int, balance: Int, profit: Int }
+
+pub type Game {
+  pub readonly day_number: DayNumber = 1,
+  // Cash is in cents. A bad day can overdraw it.
+  pub readonly cash: Int = 2500,
+  water: Size = 80,
+  pub readonly built: List<Work> = [],
+  pub readonly habits: Habits = Habits(),
+  pub readonly goals_met: List<Goal> = [],
+  pub readonly history: List<PastDay> = [],
+  pub timetable: Timetable = Timetable(),
+}
+
+pub Game is Json
+
+pub fn Game.new() -> Game { Game {} }
+
+pub fn Game.weather(self) -> Weather { weather_on(@day_number) }
+
+pub fn Game.town(self) -> Town { Town { habits: @habits, built: @built, weather: @weather() } }
+
+// Today, before anyone has come.
+pub fn Game.dawn(self) -> Day {
+  reservoir = Reservoir(works.reservoir_capacity(@built), @water)
+  Day(works.rig(@built), reservoir, @weather().spring, @town().arrivals())
+}
+
+pub type Offer = built | needs(Work) | too_dear | open
+
+pub fn Game.offer(self, work: Work) -> Offer {
+  if @built.has(work) { return :built }
+  if work.follows() is some(earlier) and not @built.has(earlier) { return :needs(earlier) }
+  if @cash < work.price() { :too_dear } else { :open }
+}
+
+pub fn Game.build(edit self, work: Work) -> Bool {
+  claim result == (old @offer(work) == :open)
+  claim if result {
+    @built == old @built + [work] and @cash == old @cash - work.price()
+  }
+
+  claim if not result { identical(self, old self) }
+
+  // Building never runs up a debt, and nothing is paid for twice.
+  claim @cash >= 0 or @cash == old @cash
+  claim if (old @built).has(work) { @cash == old @cash }
+
+  if @offer(work) != :open { return false }
+  @cash -= work.price()
+  @built.push(work)
+  true
+}
+
+// Closes the books on today, lets the night pass, and returns the goals that were newly met.
+pub fn Game.end_day(edit self, day: Day) -> List<Goal> {
+  require day.is_over()
+  claim @cash == old @cash + day.profit() + result.sum(goal => goal.grant())
+  claim every goal in result { not (old @goals_met).has(goal) }
+  claim @goals_met == old @goals_met + result
+
+  report = Report(day)
+  figures = report.whole_day
+  met = Goal.all.filter(goal => not @goals_met.has(goal) and goal.is_met_by(figures))
+  @goals_met += met
+  @cash += day.profit() + met.sum(goal => goal.grant())
+  @habits = @habits.overnight((crowd, hour) => report.rode(crowd, hour))
+  @water = min(day.water.level + night_hours * @weather().spring, day.water.capacity)
+
+  @history.push(PastDay {
+    number: @day_number,
+    rode: figures.rode(),
+    walked: figures.walked(),
+    balance: figures.balance(),
+    profit: day.profit(),
+  })
+
+  if @history.size > days_remembered { @history.remove(0) }
+  @day_number += 1
+  met
+}

@@ -1,0 +1,81 @@
+import ./timetable { Fare, Service, TripCount }
+
+fn set_all_day(edit game: Game, down_fare: Fare, up_fare: Fare, trips: TripCount) {
+  game.timetable = Timetable {
+    hours: List.filled(hour_count, Service { down_fare, up_fare, trips }),
+  }
+}
+
+fn play_day(edit game: Game) -> List<Goal> { game.end_day(game.dawn().played_out(game.timetable)) }
+
+test "a work is built once, in order, and only with the cash in hand" {
+  var game = Game { cash: 11_500 }
+  expect game.offer(:basin) == :needs(:cistern) and not game.build(:basin)
+  expect game.build(:cistern) and not game.build(:cistern)
+  expect game.build(:basin) and game.cash == 0
+  expect game.offer(:sea_baths) == :too_dear and not game.build(:sea_baths)
+}
+
+test "the spring runs all night, up to the brim" {
+  var game = Game { water: 0, built: [:cistern, :basin] }
+  set_all_day(edit game, 0, 0, 0)
+  _ = play_day(edit game)
+  expect game.dawn().water.level == 24 * 15
+  _ = play_day(edit game)
+  expect game.dawn().water.level == 450
+}
+
+test "a goal's grant is paid once" {
+  var game = Game()
+  set_all_day(edit game, -25, 40, 4)
+  expect play_day(edit game).has(:ballast)
+  cash = game.cash
+  expect play_day(edit game) == [:thrift]  // The stone comes down again, but isn't paid for again.
+  expect game.cash == cash + game.history[1].profit + 4000
+}
+
+test "paying everyone to ride overdraws the railway, which carries on" {
+  var game = Game()
+  set_all_day(edit game, -25, -25, 6)
+  for _ in 0..3 { _ = play_day(edit game) }
+  expect game.cash < 0 and game.day_number == 4 and not game.build(:cistern)
+}
+
+test "only the latest days are remembered" {
+  var game = Game()
+  set_all_day(edit game, 0, 0, 0)
+  for _ in 0..102 { _ = play_day(edit game) }
+  expect game.history.size == 100 and game.history[0].number == 3
+}
+
+test "a game reads back as it was saved" {
+  var game = Game()
+  _ = play_day(edit game)
+  expect game.build(:cistern)
+  expect json.try_decode<Game>(json.encode(game)) == game
+}
+
+// This guards the tuning: a change to a price or a crowd mustn't put the end out of reach.
+test "one good timetable meets the whole charter within a month" {
+  down_fares = [15, 15, 10, 10, 5, 0, 0, -10, -10, -10, -10, -15, 0, -10, -10, -5]
+  up_fares = [65, 45, 50, 45, 40, 40, 40, 45, 45, 45, 45, 40, 55, 55, 55, 55]
+  shopping_list: List<Work> = [
+    :cistern, :long_cars, :return_tank, :bakehouse, :bearings, :basin, :sea_baths, :market,
+    :pavilion, :observatory, :saloon_cars, :mill_pond, :tea_garden,
+  ]
+  var game = Game()
+  game.timetable = Timetable {
+    hours: List.filled_by(hour_count, hour => Service {
+      down_fare: down_fares[hour],
+      up_fare: up_fares[hour],
+      trips: 6,
+    }),
+  }
+
+  for _ in 0..30 {
+    if shopping_list.get(game.built.size) is some(work) { _ = game.build(work) }
+    _ = play_day(edit game)
+  }
+
+  expect Goal.all.filter(goal => not game.goals_met.has(goal)) == []
+}
