@@ -1,0 +1,25 @@
+// The picture of the hill, from back to front. Its colors are in scene.css, which style.css
+// imports.
+import ../rules/day { Day }
+import ../rules/town { Town }
+import ./hillside { Hillside, Sea }
+import ./sky { Rain, Sky }
+
+// `clock` is in minutes since opening time.
+pub view Scene(town: Town, day: Day, clock: F64) {
+  // The light changes only once a minute, since that restyles the whole picture.
+  live minute = day.minute
+
+  <svg
+    class="scene"
+    viewBox="0 0 800 560"
+    role="img"
+    aria-label="The hillside railway, between the harbor and the hilltop"
+    style.--night="{sky.darkness(@minute)}%"
+  >
+    <Sky minute={@minute} weather={town.weather}/>
+    <Hillside regulars={town.habits.total_regulars()}/>
+    <Sea/>
+    if town.weather == :rain { <Rain/> }
+  </svg>
+}
