@@ -31,13 +31,47 @@
 .scene .timber { --day: #5d4432 }
 .scene .window { fill: color-mix(in oklab, #5a7088, #ffd86b calc(var(--night) * 1.66)) }
 
+.scene :is(.track-bed, .sleepers, .rail, .cable, .stairs, .steps, .pipe, .trickle, .stream, .frame),
+.scene .pulley * { fill: none; stroke: var(--lit); stroke-linejoin: round }
+.scene .track-bed { --day: #d6c9ab; stroke-width: 19 }
+.scene .sleepers { --day: #86694d; stroke-width: 13; stroke-dasharray: 3 6 }
+.scene .rail { --day: #59565a; stroke-width: 3 }
+.scene .cable { --day: #17171b; stroke-width: 1.2; translate: 0 -4px }
+.scene .pulley * { --day: #33343c; stroke-width: 2.2 }
+.scene .stairs { --day: #e6dabd; stroke-width: 10 }
+.scene .steps { --day: #b0a285; stroke-width: 10; stroke-dasharray: 1.5 4.5 }
+.scene .pipe { --day: #33343c; stroke-width: 8 }
+.scene .water { fill: #45a9f0 }
+.scene .trickle { stroke: #8fd2ff; stroke-width: 2; stroke-dasharray: 2 5; stroke-linecap: round }
+.scene .stream { stroke: #45a9f0; stroke-width: 5 }
+
+.scene .car.red { --livery: #b8402f }
+.scene .car.green { --livery: #1f5c54 }
+.scene .livery { fill: var(--livery) }
+.scene .frame { stroke: var(--livery); stroke-width: 3 }
+.scene .tank { --day: #e9e6dc }
+.scene .wheel { fill: #26262c }
+.scene .cabin { fill: color-mix(in oklab, #fdf6e3, #ffd86b var(--night)) }
+
+/* Riders are only half dimmed at night, so that they can still be told apart. */
+.scene .coat { fill: color-mix(in oklab, var(--coat), #fff calc(var(--night) / 5)) }
+.scene .skin { fill: #e9b88f }
+
+.scene text { text-anchor: middle; font-weight: 700 }
+.scene .sign { fill: color-mix(in oklab, #4d4233, #d9d2c0 calc(var(--night) * 1.6)); font-size: 12px; letter-spacing: 2px }
+.scene .gauge { fill: #fff; font-size: 19px }
+.scene .callout { fill: #fff; font-size: 18px; stroke: #24323f; stroke-width: 4; stroke-linejoin: round; paint-order: stroke }
+.scene .buckets { stroke: #17629c }
+
 @media (prefers-reduced-motion: no-preference) {
   .scene .clouds { animation: drift 40s ease-in-out infinite alternate }
   .scene .waves { animation: drift 9s ease-in-out infinite alternate }
   .scene .boat { animation: rock 3s ease-in-out infinite alternate }
+  .scene .trickle { animation: drip 0.7s linear infinite }
   .scene .rain { animation: fall 0.8s linear infinite }
 }
 
 @keyframes drift { to { translate: 40px 0 } }
 @keyframes rock { from { rotate: -3deg } to { rotate: 3deg } }
 @keyframes fall { to { translate: -4px 280px } }
+@keyframes drip { to { stroke-dashoffset: -7 } }

@@ -27,3 +27,14 @@ p { margin: 0 }
   border-radius: 10px;
   padding: 12px 16px;
 }
+
+.crowd-bread { --coat: #e3a23c }
+.crowd-dockers, .crowd-dockers_home { --coat: #34538a }
+.crowd-shoppers, .crowd-baskets { --coat: #9a4f96 }
+.crowd-stone { --coat: #8d8a86 }
+.crowd-bathers { --coat: #1fb0b8 }
+.crowd-children { --coat: #f07830 }
+.crowd-dancers { --coat: #d8305c }
+.crowd-fish { --coat: #6fa3c4 }
+.crowd-tea_parties { --coat: #ee8fb0 }
+.crowd-sightseers { --coat: #7558d6 }

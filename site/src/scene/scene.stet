@@ -1,8 +1,9 @@
-// The picture of the hill, from back to front. Its colors are in scene.css, which style.css
-// imports.
+// The picture of the hill, from back to front. Its colors are in site/scene.css.
 import ../rules/day { Day }
 import ../rules/town { Town }
+import ./figures { Stairs }
 import ./hillside { Hillside, Sea }
+import ./railway { Railway }
 import ./sky { Rain, Sky }
 
 // `clock` is in minutes since opening time.
@@ -19,6 +20,8 @@ pub view Scene(town: Town, day: Day, clock: F64) {
   >
     <Sky minute={@minute} weather={town.weather}/>
     <Hillside regulars={town.habits.total_regulars()}/>
+    <Stairs day={day} clock={clock}/>
+    <Railway day={day} clock={clock}/>
     <Sea/>
     if town.weather == :rain { <Rain/> }
   </svg>
