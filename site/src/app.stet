@@ -1,15 +1,18 @@
-import ./rules/game { Game }
+import ./desk/evening { EveningReport }
+import ./desk/masthead { Masthead }
 import ./scene/scene { Scene }
-
-const first_morning = Game()
+import ./session
 
 view Page() {
   <main>
-    <h1>"Downhill Pays for Uphill"</h1>
+    <Masthead/>
     <div class="layout">
       <div class="column">
-        <Scene town={first_morning.town()} day={first_morning.dawn()} clock={0.0}/>
+        <div class="picture">
+          <Scene town={session.town} day={session.today} clock={session.clock}/>
+        </div>
       </div>
     </div>
+    if session.evening is some(ended) { <EveningReport evening={ended}/> }
   </main>
 }

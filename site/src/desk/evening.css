@@ -1,0 +1,8 @@
+.evening { display: grid; gap: 14px; width: min(27rem, 94vw); background: var(--panel) }
+h2 { font-size: 24px }
+dl { display: grid; grid-template-columns: 1fr; gap: 4px; margin: 0 }
+dl > div { display: flex; justify-content: space-between; gap: 16px }
+dd { margin: 0; font-variant-numeric: tabular-nums; white-space: nowrap }
+.total { border-top: 3px double var(--rule); padding-top: 4px; font-size: 17px; font-weight: 700 }
+.total dt { color: inherit }
+.tomorrow { display: flex; align-items: center; gap: 8px; color: var(--muted-foreground) }

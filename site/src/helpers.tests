@@ -1,0 +1,22 @@
+// The figures that the page tests expect for day 1 were worked out apart from this program.
+import test_tabs { BrowserTab, css, open_blank_tab }
+import ./rules/timetable
+
+// Opens a saved game. A field that the JSON leaves out is as in a new game.
+pub fn open_game(saved_json: Str) -> BrowserTab {
+  tab = open_blank_tab()
+  tab.store(:local, "railway", saved_json)
+  tab.visit("/")
+  tab
+}
+
+// The day, the weather, the time and the cash.
+pub fn almanac(tab: BrowserTab) -> List<Text> { tab.texts(css(".almanac > *")) }
+
+// Plays the first `minutes` of the day, and pauses.
+pub fn play_for(tab: BrowserTab, minutes: Int) {
+  tab.set_frame_rate(8)
+  tab.click("Open the line")
+  while almanac(tab)[2] < timetable.clock_time(minutes) { test_tabs.wait(125ms) }
+  tab.click("Pause")
+}

@@ -1,0 +1,93 @@
+// The game that's being played: what's saved, how far today has got, and the clock that drives it.
+import storage
+import ./rules/charter { Goal }
+import ./rules/day { Day }
+import ./rules/game { Game }
+import ./rules/report { Report }
+import ./rules/timetable { closing_minute }
+
+const minutes_a_second = 4.0
+
+pub table Speed | times: Int {
+  stroll        | 1
+  brisk         | 3
+  flying        | 10
+}
+
+// A day that has ended and been saved, and stays on the screen while its figures are read.
+pub data Evening { morning: Game, goals: List<Goal> }
+
+// Only mornings are saved, so a day that's left half played starts again.
+live saved = storage.slot("railway", Game(), on.outside_change: back_to_morning())
+
+// It's none until the line opens.
+var running: Day? = none
+
+// In minutes since opening time. It runs smoothly, where the day moves a minute at a time.
+pub var clock = 0.0
+pub var is_playing = false
+pub var speed = Speed.stroll
+pub var evening: Evening? = none
+
+pub live current: Game = @evening?.morning else @saved.value
+pub live town = @current.town()
+live dawn = @current.dawn()
+pub live today: Day = @running else @dawn
+pub live has_opened = @running is not none
+pub live cash = @current.cash + @today.profit()
+
+// The whole of today, as it will go if the timetable stays as it is.
+pub live rehearsal = @dawn.played_out(@current.timetable)
+pub live forecast = Report(@rehearsal)
+
+task keep_time {
+  run while @is_playing
+
+  var last_frame = await Window.next_frame()
+  while @is_playing {
+    now = await Window.next_frame()
+
+    // A hidden tab gets no frames, so a long gap counts as a short one.
+    seconds = min(now - last_frame, 250.0) / 1000.0
+    last_frame = now
+    advance_to(@clock + seconds * minutes_a_second * F64(@speed.times))
+  }
+}
+
+pub fn play_or_pause() {
+  if @evening is not none { return }
+  @is_playing = not @is_playing
+  advance_to(@clock)
+}
+
+pub fn set_speed(chosen: Speed) { @speed = chosen }
+
+pub fn skip_to_evening() {
+  if @evening is none { advance_to(F64(closing_minute)) }
+}
+
+fn advance_to(minute: F64) {
+  plan = @current.timetable
+  if @running is none { @running = @dawn }
+  @clock = min(minute, F64(closing_minute))
+  if edit @running is some(day) {
+    while not day.is_over() and F64(day.minute) <= @clock { day.play_minute(plan) }
+  }
+
+  if @clock >= F64(closing_minute) { close_for_the_night() }
+}
+
+fn close_for_the_night() {
+  (morning, day) = (copy @current, copy @today)
+  goals =
+    @saved.change(it => if it.day_number == morning.day_number { it.end_day(day) } else { [] })
+  @is_playing = false
+  @evening = Evening { morning, goals }
+}
+
+pub fn back_to_morning() {
+  @running = none
+  @evening = none
+  @is_playing = false
+  @clock = 0.0
+}
