@@ -38,3 +38,11 @@ p { margin: 0 }
 .crowd-fish { --coat: #6fa3c4 }
 .crowd-tea_parties { --coat: #ee8fb0 }
 .crowd-sightseers { --coat: #7558d6 }
+
+/* Every row of the timetable has the same sixteen columns, so that its hours line up. */
+.hours { display: grid; grid-template-columns: repeat(16, minmax(0, 1fr)) }
+.hours > .chosen { background: color-mix(in srgb, var(--foreground) 8%, transparent); border-radius: 4px }
+
+.caption { display: flex; flex-wrap: wrap; align-items: baseline; gap: 0 10px }
+.caption h3 { font-size: 15px }
+.caption small { color: var(--muted-foreground); font-size: 12px }

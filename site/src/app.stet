@@ -1,5 +1,8 @@
+import widgets/tooltips
 import ./desk/evening { EveningReport }
 import ./desk/masthead { Masthead }
+import ./desk/outlook { Outlook }
+import ./desk/planner { Planner }
 import ./scene/scene { Scene }
 import ./session
 
@@ -12,7 +15,12 @@ view Page() {
           <Scene town={session.town} day={session.today} clock={session.clock}/>
         </div>
       </div>
+      <div class="column">
+        <Outlook/>
+        <div class="panel"><Planner/></div>
+      </div>
     </div>
     if session.evening is some(ended) { <EveningReport evening={ended}/> }
+    <tooltips.Tooltips/>
   </main>
 }

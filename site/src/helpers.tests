@@ -20,3 +20,11 @@ pub fn play_for(tab: BrowserTab, minutes: Int) {
   while almanac(tab)[2] < timetable.clock_time(minutes) { test_tabs.wait(125ms) }
   tab.click("Pause")
 }
+
+// The profit, the riders, the walkers and the balance that are forecast.
+pub fn outlook(tab: BrowserTab) -> List<Text> { tab.texts(css(".outlook dd")) }
+
+// Presses a key some number of times.
+pub fn tap_key(tab: BrowserTab, target: Str, key: Str, times: Int) {
+  for _ in 0..times { tab.press_in(target, key) }
+}

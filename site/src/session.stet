@@ -1,10 +1,11 @@
 // The game that's being played: what's saved, how far today has got, and the clock that drives it.
 import storage
+import extra/undo
 import ./rules/charter { Goal }
 import ./rules/day { Day }
 import ./rules/game { Game }
 import ./rules/report { Report }
-import ./rules/timetable { closing_minute }
+import ./rules/timetable { Hour, Setting, Timetable, closing_minute }
 
 const minutes_a_second = 4.0
 
@@ -23,6 +24,11 @@ live saved = storage.slot("railway", Game(), on.outside_change: back_to_morning(
 // It's none until the line opens.
 var running: Day? = none
 
+// Today as it stood when the timetable was last changed, if the line had opened by then. Rehearsing
+// from here gives the same answer as rehearsing from the present, and needn't be done each minute.
+var replanned: Day? = none
+var edits = undo.History<Timetable>.new()
+
 // In minutes since opening time. It runs smoothly, where the day moves a minute at a time.
 pub var clock = 0.0
 pub var is_playing = false
@@ -34,10 +40,13 @@ pub live town = @current.town()
 live dawn = @current.dawn()
 pub live today: Day = @running else @dawn
 pub live has_opened = @running is not none
+pub live this_hour = @clock.floor().to_int_clamped() / 60
+pub live can_undo = @edits.can_undo()
+pub live can_redo = @edits.can_redo()
 pub live cash = @current.cash + @today.profit()
 
 // The whole of today, as it will go if the timetable stays as it is.
-pub live rehearsal = @dawn.played_out(@current.timetable)
+pub live rehearsal = (@replanned else @dawn).played_out(@current.timetable)
 pub live forecast = Report(@rehearsal)
 
 task keep_time {
@@ -69,7 +78,11 @@ pub fn skip_to_evening() {
 fn advance_to(minute: F64) {
   plan = @current.timetable
   if @running is none { @running = @dawn }
+  hour = copy @this_hour
   @clock = min(minute, F64(closing_minute))
+
+  // An hour that's past can't be changed, even by Undo.
+  if @this_hour != hour { @edits.clear() }
   if edit @running is some(day) {
     while not day.is_over() and F64(day.minute) <= @clock { day.play_minute(plan) }
   }
@@ -87,7 +100,35 @@ fn close_for_the_night() {
 
 pub fn back_to_morning() {
   @running = none
+  @replanned = none
+  @edits.clear()
   @evening = none
   @is_playing = false
   @clock = 0.0
+}
+
+// Sets an hour that isn't yet past, and returns whether that changed anything. A change that
+// `is_continued` is undone together with the one before it.
+pub fn set(setting: Setting, hour: Hour, value: Int, is_continued: Bool = false) -> ignorable Bool {
+  var plan = copy @current.timetable
+  plan.set(setting, hour, value)
+  if hour < @this_hour or plan == @current.timetable { return false }
+  if not is_continued { @edits.record(@current.timetable) }
+  adopt(plan)
+  true
+}
+
+pub fn undo_edit() {
+  var plan = copy @current.timetable
+  if @edits.undo(edit plan) { adopt(plan) }
+}
+
+pub fn redo_edit() {
+  var plan = copy @current.timetable
+  if @edits.redo(edit plan) { adopt(plan) }
+}
+
+fn adopt(plan: Timetable) {
+  @replanned = @running
+  @saved.change(it => it.timetable = copy plan)
 }

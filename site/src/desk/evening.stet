@@ -1,12 +1,13 @@
 // The day's books, which are shown at closing time.
 import widgets/dialog
+import ../rules/report { Report }
 import ../rules/weather { weather_on }
 import ../session { Evening }
 import ../words { buckets, dollars }
 import ./masthead { WeatherIcon }
 
 pub view EveningReport(evening: Evening) {
-  live figures = session.forecast.whole_day
+  live figures = Report(session.today).whole_day
   live tomorrow = weather_on(evening.morning.day_number + 1)
 
   <dialog.AlertDialog

@@ -34,6 +34,31 @@ pub fn Timetable.new() -> Timetable {
   Timetable { hours: List.filled(hour_count, Service { down_fare: 15, up_fare: 30, trips: 3 }) }
 }
 
+// The three things that can be set for an hour.
+pub table Setting | label: Str      | lowest: Int | highest: Int | step: Int {
+  down_fare       | "Downhill fare" | lowest_fare | highest_fare | fare_step
+  up_fare         | "Uphill fare"   | lowest_fare | highest_fare | fare_step
+  trips           | "Trips"         | 0           | most_trips   | 1
+}
+
+pub fn Timetable.get(self, setting: Setting, hour: Hour) -> Int {
+  match setting {
+    :down_fare => @hours[hour].down_fare
+    :up_fare => @hours[hour].up_fare
+    :trips => @hours[hour].trips
+  }
+}
+
+// A value that's out of range is taken as the nearest one that isn't.
+pub fn Timetable.set(edit self, setting: Setting, hour: Hour, wanted: Int) {
+  value = wanted.clamp(setting.lowest, setting.highest)
+  match setting {
+    :down_fare => @hours[hour].down_fare = value
+    :up_fare => @hours[hour].up_fare = value
+    :trips => @hours[hour].trips = value
+  }
+}
+
 pub fn Departure.fare(self, direction: Direction) -> Int {
   match direction {
     :down => @down_fare

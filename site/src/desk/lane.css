@@ -1,0 +1,14 @@
+.lane { position: relative; height: 86px; margin-top: 12px; cursor: crosshair; touch-action: none; user-select: none }
+.down_fare { --bar: var(--down) }
+.up_fare { --bar: var(--up) }
+.trips { --bar: var(--input); height: 36px }
+
+.zero { position: absolute; inset-inline: 0; border-top: 1px solid var(--input) }
+.hour { position: relative }
+.hour[aria-readonly="true"] { opacity: 0.4; cursor: not-allowed }
+
+.bar { position: absolute; inset-inline: 12%; border-radius: 3px 3px 0 0; background: var(--bar) }
+.bar.paid { border-radius: 0 0 3px 3px; background: var(--paid); color: var(--paid) }
+.bar span { position: absolute; inset: auto -6px 100%; font-size: 11px; font-weight: 600; line-height: 14px; text-align: center }
+
+@media (max-width: 560px) { .bar span { font-size: 9px } }

@@ -1,0 +1,74 @@
+import test_tabs { BrowserTab, css, open_tab }
+import ../helpers { outlook, play_for, tap_key }
+
+with test_tabs
+
+fn down_fares(tab: BrowserTab) -> Text { tab.texts(css(".down_fare .bar")).join(" ") }
+
+// Points at an hour of the downhill fares, where a height of 0 is the bottom and 1 is the top.
+fn point(tab: BrowserTab, hour: Int, height: F64) {
+  lane = tab.bounding_box(css(".down_fare"))
+  x = lane.width * (F64(hour) + 0.5) / 16.0
+  tab.point_at(css(".down_fare"), x, 1.0 + (lane.height - 2.0) * (1.0 - height))
+}
+
+test "paying the stone to ride down at eleven lifts the whole day's forecast" {
+  tab = open_tab("/")
+  expect outlook(tab) == ["$13.65", "106", "323", "37%"]
+  tap_key(tab, "Downhill fare at 11:00", "down", 8)
+  expect outlook(tab) == ["$14.70", "132", "297", "45%"]
+  tab.reload()
+  expect outlook(tab) == ["$14.70", "132", "297", "45%"]
+}
+
+test "the keys move along the hours, and stop at the ends of a range" {
+  tab = open_tab("/")
+  tab.press_in("Trips at 06:00", "left")
+  tab.press("right")
+  for _ in 0..5 { tab.press("up") }
+  expect tab.texts(css(".trips .bar"))[..3] == ["3", "6", "3"]
+}
+
+test "a quick drag sets every hour that it crosses, and is undone in one step" {
+  tab = open_tab("/")
+  point(tab, 5, 0.0)
+  tab.pointer_down()
+  point(tab, 8, 0.0)
+  point(tab, 9, 1.0)
+  tab.pointer_up()
+  point(tab, 12, 1.0)
+  drawn = "15 15 15 15 15 −25 −25 −25 −25 70 15 15 15 15 15 15"
+  expect down_fares(tab) == drawn and tab.is_focused("Downhill fare at 15:00")
+  tab.click("Undo")
+  expect outlook(tab)[0] == "$13.65" and tab.is_disabled("Undo")
+  tab.click("Redo")
+  expect down_fares(tab) == drawn
+}
+
+test "an interrupted touch draws no more" {
+  tab = open_tab("/")
+  tab.finger_down(css(".down_fare"), 5.0, 1.0)
+  tab.cancel_touch()
+  point(tab, 3, 0.0)
+  expect down_fares(tab).starts_with("70 15 15 15 15")
+}
+
+test "an hour that's past can't be changed, even by Undo" {
+  tab = open_tab("/")
+  tab.press_in("Downhill fare at 06:00", "up")
+  play_for(tab, 60)
+  tab.press_in("Downhill fare at 06:00", "up")
+  expect tab.is_disabled("Undo")
+  tab.press_in("Downhill fare at 07:00", "down")
+  expect down_fares(tab).starts_with("20 10 15")
+}
+
+test "a change in the middle of an hour leaves the trips that have gone, and the forecast comes true" {
+  tab = open_tab("/")
+  play_for(tab, 40)
+  for hour in 6..22 { tap_key(tab, "Trips at {hour.zero_pad(2)}:00", "down", 3) }
+  expect outlook(tab)[..3] == ["$1.50", "11", "418"]
+  tab.click("Skip to evening")
+  tab.click("Next morning")
+  expect tab.texts(css(".cash")) == ["$26.50"] and outlook(tab)[1] == "0"
+}

@@ -1,0 +1,7 @@
+.planner { position: relative; display: grid; grid-template-columns: minmax(0, 1fr); gap: 6px }
+.history { position: absolute; top: -4px; right: -6px; display: flex }
+section:first-of-type .caption { padding-right: 60px }
+
+.axis button { padding: 2px 0; border-radius: 4px; font-size: 12px; text-align: center; color: var(--muted-foreground) }
+.axis button.now { box-shadow: inset 0 -3px var(--paid); color: var(--foreground) }
+.axis button[aria-pressed="true"] { background: var(--foreground); color: var(--panel); font-weight: 600 }

@@ -1,0 +1,55 @@
+// The timetable's tab, where the day is planned.
+import icons { Icon }
+import ../rules/timetable { Hour, Setting, clock_time, hour_count, opening_hour }
+import ../session
+import ./lane { Lane }
+
+var chosen: Hour = 0
+
+table hint(setting: Setting) -> Str {
+  :down_fare => "Drag across the bars. Below the line, you pay them."
+  :up_fare   => "In cents, for each person or cart."
+  :trips     => "More trips mean shorter waits, but each costs 30¢."
+}
+
+pub view Planner() {
+  <div class="planner">
+    <div class="history">
+      <button
+        class="ghost icon small"
+        aria-label="Undo"
+        disabled={not session.can_undo}
+        on.click={session.undo_edit()}
+      >
+        <Icon name={icons.undo_2}/>
+      </button>
+      <button
+        class="ghost icon small"
+        aria-label="Redo"
+        disabled={not session.can_redo}
+        on.click={session.redo_edit()}
+      >
+        <Icon name={icons.redo_2}/>
+      </button>
+    </div>
+    for setting in Setting.all {
+      <section>
+        <div class="caption"><h3>{setting.label}</h3><small>{hint(setting)}</small></div>
+        <Lane setting={setting} chosen={edit @chosen}/>
+      </section>
+    }
+    <div class="hours axis">
+      for hour in 0..hour_count {
+        <button
+          class="plain"
+          class.now={session.has_opened and hour == session.this_hour}
+          aria-label="Look at {clock_time(hour * 60)}"
+          aria-pressed={hour == @chosen}
+          on.click={@chosen = hour}
+        >
+          "{opening_hour + hour}"
+        </button>
+      }
+    </div>
+  </div>
+}
