@@ -8,7 +8,7 @@ main { max-width: 1560px; margin: 0 auto; padding: 0 20px 24px }
 }
 
 .column { display: grid; grid-template-columns: minmax(0, 1fr); gap: 12px }
-.picture { border-radius: 10px; overflow: hidden }
+.picture { padding: 0; overflow: hidden }
 
 @media (max-width: 960px) {
   main { padding: 0 8px 16px }

@@ -1,8 +1,10 @@
 import widgets/tooltips
 import ./desk/evening { EveningReport }
 import ./desk/masthead { Masthead }
+import ./desk/operator { Operator }
 import ./desk/outlook { Outlook }
 import ./desk/planner { Planner }
+import ./desk/weighbridge { Weighbridge }
 import ./scene/scene { Scene }
 import ./session
 
@@ -11,9 +13,11 @@ view Page() {
     <Masthead/>
     <div class="layout">
       <div class="column">
-        <div class="picture">
+        <div class="panel picture">
           <Scene town={session.town} day={session.today} clock={session.clock}/>
+          <Weighbridge/>
         </div>
+        <Operator/>
       </div>
       <div class="column">
         <Outlook/>

@@ -6,7 +6,7 @@ pub view Outlook() {
   live figures = session.forecast.whole_day
 
   <section class="panel outlook">
-    <h2>"By tonight"</h2>
+    <h2>"Today’s forecast"</h2>
     <dl>
       <div>
         <dt>"Profit"</dt><dd class.danger={@figures.profit() < 0}>{dollars(@figures.profit())}</dd>

@@ -2,6 +2,8 @@
 import icons { Icon }
 import ../rules/timetable { Hour, Setting, clock_time, hour_count, opening_hour }
 import ../session
+import ./charts { WaterChart, WeightChart }
+import ./hour_card { HourCard }
 import ./lane { Lane }
 
 var chosen: Hour = 0
@@ -51,5 +53,8 @@ pub view Planner() {
         </button>
       }
     </div>
+    <section><WeightChart report={session.forecast} chosen={edit @chosen}/></section>
+    <section><WaterChart day={session.rehearsal} report={session.forecast}/></section>
+    <HourCard hour={@chosen}/>
   </div>
 }

@@ -1,0 +1,49 @@
+import test_tabs { BrowserTab, css, open_tab }
+import ../helpers { play_for }
+
+with test_tabs
+
+// The heights of one bar's riders, water and walkers.
+fn heights(tab: BrowserTab, hour: Int, direction: Str) -> List<Text> {
+  ["rode", "water", "walked"].map(part => {
+    style = tab.attribute(css(".pair:nth-child({hour + 1}) .{direction} .{part}"), "style") else ""
+    style.replace("height:", "").replace(";", "").trim()
+  })
+}
+
+test "the hour's card says who rides, and what they'll bear" {
+  tab = open_tab("/")
+  tab.click("Look at 11:00")
+  expect tab.texts(css(".hour-card header small")) == ["46 buckets poured, $1.65 profit"]
+  expect tab.texts(css(".side.down li > *")) == [
+    "Shoppers", "1 of 6 ride", "About 62 kg, limits 5 to 30¢",
+    "Quarry stone", "0 of 6 ride", "About 210 kg, limits −10 to 5¢",
+  ]
+  for _ in 0..8 { tab.click("Downhill fare: less") }
+  expect tab.texts(css(".share")) == ["6 of 6 ride", "6 of 6 ride", "13 of 16 ride"]
+  expect tab.texts(css(".stepper strong")) == ["3", "−25¢", "30¢"]
+  expect tab.is_disabled("Downhill fare: less")
+}
+
+test "a past hour's steppers are off" {
+  tab = open_tab("/")
+  expect not tab.is_disabled("Trips: more")
+  play_for(tab, 60)
+  expect tab.is_disabled("Trips: more") and tab.is_disabled("Uphill fare: less")
+}
+
+// The tallest bar is the one down at 11:00, with 56 kg of riders, 920 of water and 1,568 that
+// walks.
+test "the bars are in proportion to the weights" {
+  tab = open_tab("/")
+  expect heights(tab, 1, "down") == ["67.6%", "0%", "31.8%"]
+  expect heights(tab, 5, "down") == ["2.2%", "36.2%", "61.6%"]
+  expect heights(tab, 5, "up") == ["23.2%", "0%", "17.3%"]
+}
+
+test "the reservoir's chart shows its level, and the hours when it's short" {
+  tab = open_tab("/")
+  path = tab.attribute(css(".levels path"), "d") else ""
+  expect path.starts_with("M0 80V0") and path.contains("L60 2L") and path.contains("L360 78L")
+  expect tab.count(css(".levels .dry")) == 11 and tab.count(css(".levels .dry:nth-child(5)")) == 0
+}

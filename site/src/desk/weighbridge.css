@@ -1,0 +1,11 @@
+.weighbridge { min-height: 88px; padding: 10px 16px 12px }
+.beam { display: grid; grid-template-columns: auto 1fr 15.5em; align-items: center; gap: 4px 10px; margin-top: 4px; font-size: 13px }
+.beam p { font-variant-numeric: tabular-nums; white-space: nowrap }
+.loads { display: flex; height: 16px; border-radius: 3px; overflow: hidden }
+.loads > :global(*) { transition: width 0.2s }
+
+.down { background: var(--down) }
+.up { background: var(--up) }
+.margin { background: repeating-linear-gradient(135deg, var(--input) 0 2px, transparent 2px 5px) }
+
+.water { background: var(--water) }
