@@ -29,6 +29,9 @@
 .scene .tiles { --day: #bf5b3f }
 .scene .slate { --day: #566478 }
 .scene .timber { --day: #5d4432 }
+.scene .copper { --day: #3f9d94 }
+.scene .blossom { --day: #e87d9c }
+.scene .smoke { --day: #fff; opacity: 0.7 }
 .scene .window { fill: color-mix(in oklab, #5a7088, #ffd86b calc(var(--night) * 1.66)) }
 
 .scene :is(.track-bed, .sleepers, .rail, .cable, .stairs, .steps, .pipe, .trickle, .stream, .frame),

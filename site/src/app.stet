@@ -1,9 +1,10 @@
+import widgets/toasts
 import widgets/tooltips
+import ./desk/desk { Desk }
 import ./desk/evening { EveningReport }
 import ./desk/masthead { Masthead }
 import ./desk/operator { Operator }
 import ./desk/outlook { Outlook }
-import ./desk/planner { Planner }
 import ./desk/weighbridge { Weighbridge }
 import ./scene/scene { Scene }
 import ./session
@@ -21,10 +22,11 @@ view Page() {
       </div>
       <div class="column">
         <Outlook/>
-        <div class="panel"><Planner/></div>
+        <Desk/>
       </div>
     </div>
     if session.evening is some(ended) { <EveningReport evening={ended}/> }
     <tooltips.Tooltips/>
+    <toasts.ToastList/>
   </main>
 }

@@ -6,6 +6,7 @@ import ./rules/day { Day }
 import ./rules/game { Game }
 import ./rules/report { Report }
 import ./rules/timetable { Hour, Setting, Timetable, closing_minute }
+import ./rules/works { Work }
 
 const minutes_a_second = 4.0
 
@@ -132,3 +133,6 @@ fn adopt(plan: Timetable) {
   @replanned = @running
   @saved.change(it => it.timetable = copy plan)
 }
+
+// Works are built only before the line opens, so that a day is run with one set of cars.
+pub fn build(work: Work) -> Bool { not @has_opened and @saved.change(it => it.build(work)) }

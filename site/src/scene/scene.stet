@@ -1,6 +1,7 @@
 // The picture of the hill, from back to front. Its colors are in site/scene.css.
 import ../rules/day { Day }
 import ../rules/town { Town }
+import ./attractions { Attractions }
 import ./figures { Stairs }
 import ./hillside { Hillside, Sea }
 import ./railway { Railway }
@@ -20,6 +21,7 @@ pub view Scene(town: Town, day: Day, clock: F64) {
   >
     <Sky minute={@minute} weather={town.weather}/>
     <Hillside regulars={town.habits.total_regulars()}/>
+    <Attractions built={town.built}/>
     <Stairs day={day} clock={clock}/>
     <Railway day={day} clock={clock}/>
     <Sea/>

@@ -1,0 +1,36 @@
+import test_tabs { css, open_tab }
+import ../helpers { almanac, open_game, play_for }
+
+with test_tabs
+
+test "a cistern is paid for once, holds more, and opens the way to a basin" {
+  tab = open_tab("/")
+  tab.click("Build")
+  expect tab.is_visible("After stone cistern") and tab.is_disabled("Build Sea baths for $50")
+  tab.click("Build Stone cistern for $25")
+  expect almanac(tab)[3] == "$0.00" and tab.texts(css(".built strong")) == ["Stone cistern"]
+  expect not tab.is_visible("After stone cistern") and tab.is_disabled("Build Deep basin for $90")
+  tab.click("Timetable")
+  expect tab.has_text(css(".water-summary"), "Opens with 80 of 200 buckets")
+}
+
+test "a bakehouse goes up on the hill, and doubles the bread" {
+  tab = open_game(`{"cash": 6000}`)
+  expect tab.count(css(".attraction")) == 0
+  tab.click("Build")
+  tab.click("Build Bakehouse for $60")
+  tab.click("Timetable")
+  expect tab.count(css(".attraction.bakehouse")) == 1
+
+  // Of the 28 who come, one is left by the full 06:55, and so counts in the next hour.
+  expect tab.texts(css(".crowd-bread .share")) == ["17 of 27 ride"]
+}
+
+test "nothing is built once the line has opened" {
+  tab = open_tab("/")
+  tab.click("Build")
+  expect not tab.is_disabled("Build Stone cistern for $25")
+  play_for(tab, 1)
+  expect tab.is_disabled("Build Stone cistern for $25")
+  expect tab.is_visible("The builders work only in the morning, before you open the line.")
+}
