@@ -2,6 +2,7 @@ import widgets/toasts
 import widgets/tooltips
 import ./desk/desk { Desk }
 import ./desk/evening { EveningReport }
+import ./desk/goals { NextGoal }
 import ./desk/masthead { Masthead }
 import ./desk/operator { Operator }
 import ./desk/outlook { Outlook }
@@ -19,6 +20,7 @@ view Page() {
           <Weighbridge/>
         </div>
         <Operator/>
+        <NextGoal/>
       </div>
       <div class="column">
         <Outlook/>

@@ -1,11 +1,13 @@
 // The manager's desk, whose tabs hold everything that can be decided or looked up.
 import widgets/tabs
 import ./builder { Builder }
+import ./goals { Charter }
 import ./planner { Planner }
 
 table Tab | label: Str {
   plan    | "Timetable"
   build   | "Build"
+  goals   | "Goals"
 }
 
 pub view Desk() {
@@ -25,6 +27,7 @@ pub view Desk() {
       match @open {
         :plan => <Planner/>
         :build => <Builder/>
+        :goals => <Charter/>
       }
     </tabs.Panel>
   </div>

@@ -1,5 +1,6 @@
 // The day's books, which are shown at closing time.
 import widgets/dialog
+import ../rules/charter { Goal }
 import ../rules/report { Report }
 import ../rules/weather { weather_on }
 import ../session { Evening }
@@ -9,6 +10,8 @@ import ./masthead { WeatherIcon }
 pub view EveningReport(evening: Evening) {
   live figures = Report(session.today).whole_day
   live tomorrow = weather_on(evening.morning.day_number + 1)
+  live is_finale = not evening.goals.is_empty()
+    and evening.morning.goals_met.size + evening.goals.size == Goal.all.size
 
   <dialog.AlertDialog
     class="evening"
@@ -16,6 +19,7 @@ pub view EveningReport(evening: Evening) {
     on.close={session.back_to_morning()}
   >
     <h2>"Day {evening.morning.day_number} is done"</h2>
+    if @is_finale { <Finale days={evening.morning.day_number}/> }
     <dl>
       <Line label="Rode" amount={@figures.rode().with_commas()}/>
       <Line label="Took the stairs" amount={@figures.walked().with_commas()}/>
@@ -42,6 +46,21 @@ pub view EveningReport(evening: Evening) {
     </p>
     <button class="primary" autofocus on.click={session.back_to_morning()}>"Next morning"</button>
   </dialog.AlertDialog>
+}
+
+view Finale(days: Int) {
+  <div class="finale">
+    <svg viewBox="0 0 300 34" aria-hidden="true">
+      for i in 0..15 {
+        <path class="flag-{i % 3}" d="M{i * 20 + 1} {i * (14 - i) / 4}h18l-9 20z"/>
+      }
+    </svg>
+    <h3>"Downhill pays for uphill"</h3>
+    <p>
+      "The bread and the sightseers all but lift each other, and the town can’t remember how it "
+      "managed with stairs. You fulfilled the charter in {days.with_noun("day", "days")}."
+    </p>
+  </div>
 }
 
 view Line(label: Str, amount: Str, ...div) {<div ...><dt>{label}</dt><dd>{amount}</dd></div>}

@@ -22,13 +22,13 @@ pub fn Goal.targets(self, day: Tally) -> List<Target> {
   match self {
     :custom => [target(220, "riders", day.rode())]
     :ballast => [target(15, "loads of stone", day.of(:stone).rode)]
-    :thrift => [target(400, "riders", day.rode()), target(75, "% balance", day.balance())]
-    :dividend => [target(100, "dollars' profit", day.profit() / 100)]
+    :thrift => [target(400, "riders", day.rode()), target(75, "percent balance", day.balance())]
+    :dividend => [target(100, "dollars of profit", day.profit() / 100)]
     :crowds => [target(1000, "riders", day.rode())]
     :harmony => [
       target(120, "bread carts", day.of(:bread).rode),
       target(200, "sightseers", day.of(:sightseers).rode),
-      target(90, "% balance", day.balance()),
+      target(90, "percent balance", day.balance()),
     ]
   }
 }

@@ -1,0 +1,64 @@
+// The council's goals, each measured against today's forecast.
+import ../rules/charter { Goal, Target }
+import ../session
+import ../words { signed }
+
+table request(goal: Goal) -> Str {
+  :custom   => "Too many take the stairs. Find fares and a timetable that suit them."
+  :ballast  => "Quarry stone is heavy enough to lift three people, but it rides only if it’s paid to."
+  :thrift   => "Let downhill traffic do most of the lifting."
+  :dividend => "The shareholders would like to see something for their money."
+  :crowds   => "Build attractions, and give the regulars time to come."
+  :harmony  => "Let the morning’s bread haul up the water that lifts the evening’s sightseers."
+}
+
+pub view NextGoal() {
+  <section class="panel next-goal">
+    if Goal.all.first_where(goal => not session.current.goals_met.has(goal)) is some(goal) {
+      <GoalCard goal={goal}/>
+    } else {
+      <h3>"The charter is fulfilled"</h3>
+      <p>"The railway is yours to run as you please. Can you get everyone off the stairs?"</p>
+    }
+  </section>
+}
+
+pub view Charter() {
+  <p class="muted">"Meet a goal within one day, in any order, and the council pays a grant."</p>
+  <ol class="charter">
+    for goal in Goal.all { <li><GoalCard goal={goal}/></li> }
+  </ol>
+}
+
+view GoalCard(goal: Goal) {
+  live is_won = session.current.goals_met.has(goal)
+  live figures = session.forecast.whole_day
+
+  <header>
+    <h3>"Goal {Int(goal) + 1}: {goal.title}"</h3>
+    if @is_won {
+      <span class="badge success">"Done"</span>
+    } else if goal.is_met_by(@figures) {
+      <span class="badge success">"${goal.dollars} due tonight"</span>
+    } else {
+      <span class="badge">"${goal.dollars} grant"</span>
+    }
+  </header>
+  if not @is_won {
+    <p>{request(goal)}</p>
+    <div class="targets">
+      for target in goal.targets(@figures) key target.unit { <Progress target={target}/> }
+    </div>
+  }
+}
+
+view Progress(target: Target) {
+  <div class="target" class.met={target.is_met()}>
+    <progress
+      max={target.wanted}
+      value={max(target.reached, 0)}
+      aria-label={target.unit}
+    ></progress>
+    <small>"{signed(target.reached)} of {signed(target.wanted)} {target.unit}"</small>
+  </div>
+}
