@@ -1,12 +1,14 @@
 // The manager's desk, whose tabs hold everything that can be decided or looked up.
 import widgets/tabs
 import ./builder { Builder }
+import ./census { Census }
 import ./goals { Charter }
 import ./planner { Planner }
 
 table Tab | label: Str {
   plan    | "Timetable"
   build   | "Build"
+  town    | "Town"
   goals   | "Goals"
 }
 
@@ -27,6 +29,7 @@ pub view Desk() {
       match @open {
         :plan => <Planner/>
         :build => <Builder/>
+        :town => <Census/>
         :goals => <Charter/>
       }
     </tabs.Panel>
