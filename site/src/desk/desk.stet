@@ -3,6 +3,7 @@ import widgets/tabs
 import ./builder { Builder }
 import ./census { Census }
 import ./goals { Charter }
+import ./ledger { Ledger }
 import ./planner { Planner }
 
 table Tab | label: Str {
@@ -10,6 +11,7 @@ table Tab | label: Str {
   build   | "Build"
   town    | "Town"
   goals   | "Goals"
+  books   | "Ledger"
 }
 
 pub view Desk() {
@@ -31,6 +33,7 @@ pub view Desk() {
         :build => <Builder/>
         :town => <Census/>
         :goals => <Charter/>
+        :books => <Ledger/>
       }
     </tabs.Panel>
   </div>

@@ -1,4 +1,5 @@
 // The railway as it stands one morning, which is all that has to be saved.
+import fields
 import json { Json }
 import ./charter { Goal }
 import ./day { Day }
@@ -14,6 +15,8 @@ const night_hours = 24 - hour_count
 const days_remembered = 100
 
 pub data PastDay is Json { number: DayNumber, rode: Int, walked: Int, balance: Int, profit: Int }
+
+pub PastDay is fields.Fields
 
 pub type Game {
   pub readonly day_number: DayNumber = 1,

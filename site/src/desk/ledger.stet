@@ -1,0 +1,90 @@
+// The books: today's trips so far, and the days gone by.
+import fields
+import extra/data_table { column }
+import ../rules/riders { total_kg }
+import ../rules/timetable { clock_time }
+import ../rules/trips { Trip }
+import ../session
+import ../words { dollars, kilograms }
+
+// `buckets` is negative for a trip that brought water back.
+data TripRow { time: Text, down_kg: Int, buckets: Int, up_kg: Int, riders: Int, fares: Int }
+
+TripRow is fields.Fields
+
+fn trip_row(trip: Trip) -> TripRow {
+  TripRow {
+    time: clock_time(trip.departure.minute),
+    down_kg: total_kg(trip.down),
+    buckets: trip.poured - trip.returned,
+    up_kg: total_kg(trip.up),
+    riders: trip.riders(),
+    fares: trip.fares(),
+  }
+}
+
+pub view Ledger() {
+  <div class="ledger">
+    <section class="past-days"><h3>"Days gone by"</h3><PastDays/></section>
+    <section class="trips-run"><h3>"Today’s trips"</h3><Trips/></section>
+  </div>
+}
+
+view Trips() {
+  live columns = [
+    column("time", "Left"),
+    column("down_kg", "Down", numeric: true),
+    column("buckets", "Buckets", numeric: true),
+    column("up_kg", "Up", numeric: true),
+    column("riders", "Riders", numeric: true),
+    column("fares", "Fares", numeric: true),
+  ]
+  live rows = session.today.trips.reversed().map(trip_row)
+  live table = data_table.table(@rows, row => row.time, @columns, is_paged: false)
+
+  <data_table.Table
+    table={@table}
+    label="Today’s trips"
+    empty="No car has left yet today."
+    cards={false}
+    style.max-height="22rem"
+  >
+    view cell(row, field) {
+      match field {
+        "down_kg" => "{kilograms(row.down_kg)}"
+        "up_kg" => "{kilograms(row.up_kg)}"
+        "buckets" => if row.buckets < 0 { "{-row.buckets} back" } else { "{row.buckets}" }
+        "fares" => "{dollars(row.fares)}"
+        else => "{@table.cell_text(row, field)}"
+      }
+    }
+  </data_table.Table>
+}
+
+view PastDays() {
+  live columns = [
+    column("number", "Day"),
+    column("rode", "Rode", numeric: true),
+    column("walked", "Walked", numeric: true),
+    column("balance", "Balance", numeric: true),
+    column("profit", "Profit", numeric: true),
+  ]
+  live rows = session.current.history.reversed()
+  live table = data_table.table(@rows, row => "{row.number}", @columns, is_paged: false)
+
+  <data_table.Table
+    table={@table}
+    label="Days gone by"
+    empty="This is your first day."
+    cards={false}
+    style.max-height="16rem"
+  >
+    view cell(row, field) {
+      match field {
+        "balance" => "{row.balance}%"
+        "profit" => "{dollars(row.profit)}"
+        else => "{@table.cell_text(row, field)}"
+      }
+    }
+  </data_table.Table>
+}
