@@ -1,8 +1,11 @@
+import widgets/dialog
+import widgets/shortcuts
 import widgets/toasts
 import widgets/tooltips
 import ./desk/desk { Desk }
 import ./desk/evening { EveningReport }
 import ./desk/goals { NextGoal }
+import ./desk/handbook { Action, Handbook, commands }
 import ./desk/masthead { Masthead }
 import ./desk/operator { Operator }
 import ./desk/outlook { Outlook }
@@ -10,12 +13,29 @@ import ./desk/weighbridge { Weighbridge }
 import ./scene/scene { Scene }
 import ./session
 
+var shows_help = false
+var listener = shortcuts.Listener()
+
+fn run(action: Action) {
+  match action {
+    :play => session.play_or_pause()
+    :skip => session.skip_to_evening()
+    :undo => session.undo_edit()
+    :redo => session.redo_edit()
+    :help => {
+      session.pause()
+      @shows_help = true
+    }
+  }
+}
+
 view Page() {
-  <main>
-    <Masthead/>
+  <main on.keydown={if @listener.press(event, commands) is some(action) { run(action) }}>
+    <Masthead on.help={run(:help)}/>
     <div class="layout">
       <div class="column">
         <div class="panel picture">
+          if session.current.day_number == 1 and not session.has_opened { <Welcome/> }
           <Scene town={session.town} day={session.today} clock={session.clock}/>
           <Weighbridge/>
         </div>
@@ -28,7 +48,19 @@ view Page() {
       </div>
     </div>
     if session.evening is some(ended) { <EveningReport evening={ended}/> }
+    if @shows_help { <Handbook on.close={@shows_help = false}/> }
+    <dialog.ConfirmDialog/>
     <tooltips.Tooltips/>
     <toasts.ToastList/>
   </main>
+}
+
+view Welcome() {
+  <div class="welcome">
+    <h2>"Two cars, one cable, no engine"</h2>
+    <p>
+      "The heavier car goes down and hauls the other up. Water makes up the weight, but the spring "
+      "is meager. Set fares that get riders to do its work, then open the line."
+    </p>
+  </div>
 }

@@ -136,3 +136,10 @@ fn adopt(plan: Timetable) {
 
 // Works are built only before the line opens, so that a day is run with one set of cars.
 pub fn build(work: Work) -> Bool { not @has_opened and @saved.change(it => it.build(work)) }
+
+pub fn pause() { @is_playing = false }
+
+pub fn start_over() {
+  @saved.set(Game())
+  back_to_morning()
+}

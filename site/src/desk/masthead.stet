@@ -5,7 +5,7 @@ import ../rules/weather { Weather }
 import ../session { Speed }
 import ../words { dollars }
 
-pub view Masthead() {
+pub view Masthead(on.help) {
   live minute = session.clock.floor().to_int_clamped()
 
   <header>
@@ -38,6 +38,14 @@ pub view Masthead() {
       <button aria-label="Skip to evening" on.click={session.skip_to_evening()}>
         <Icon name={icons.skip_forward}/>
         <span class="wide-only">"Skip to evening"</span>
+      </button>
+      <button
+        class="ghost icon"
+        aria-label="How to play"
+        data-tip="How to play"
+        on.click={on.help()}
+      >
+        <Icon name={icons.circle_help}/>
       </button>
     </div>
   </header>

@@ -1,0 +1,39 @@
+import test_tabs { open_tab, wait }
+import ../helpers { almanac, outlook }
+
+with test_tabs
+
+test "the day waits while the handbook is open" {
+  tab = open_tab("/")
+  tab.press("p")
+  wait(1100ms)
+  tab.click("How to play")
+  tab.press("e")
+  wait(5s)
+  tab.click("Back to work")
+  expect almanac(tab)[2] == "06:04"
+}
+
+test "a new railway has to be confirmed" {
+  tab = open_tab("/")
+  tab.press("e")
+  tab.click("Next morning")
+  tab.press("?")
+  tab.click("New railway")
+  tab.click("Cancel")
+  expect almanac(tab)[0] == "Day 2"
+  tab.click("New railway")
+  tab.click("Start over")
+  expect almanac(tab) == ["Day 1", "Fair", "06:00", "$25.00"] and not tab.is_visible("Back to work")
+  expect tab.is_visible("Two cars, one cable, no engine")
+}
+
+test "the keys undo and redo" {
+  tab = open_tab("/")
+  tab.press_in("Uphill fare at 06:00", "up")
+  changed = outlook(tab)
+  tab.press("ctrl+z")
+  expect outlook(tab)[0] == "$13.65" and changed[0] != "$13.65"
+  tab.press("ctrl+shift+z")
+  expect outlook(tab) == changed
+}
