@@ -32,7 +32,7 @@
 .scene .copper { --day: #3f9d94 }
 .scene .blossom { --day: #e87d9c }
 .scene .smoke { --day: #fff; opacity: 0.7 }
-.scene .window { fill: color-mix(in oklab, #5a7088, #ffd86b calc(var(--night) * 1.66)) }
+.scene .window { fill: color-mix(in oklab, #5a7088, #ffd86b min(var(--night) * 2.6, 100%)) }
 
 .scene :is(.track-bed, .sleepers, .rail, .cable, .stairs, .steps, .pipe, .trickle, .stream, .frame),
 .scene .pulley * { fill: none; stroke: var(--lit); stroke-linejoin: round }
@@ -61,7 +61,8 @@
 .scene .skin { fill: #e9b88f }
 
 .scene text { text-anchor: middle; font-weight: 700 }
-.scene .sign { fill: color-mix(in oklab, #4d4233, #d9d2c0 calc(var(--night) * 1.6)); font-size: 12px; letter-spacing: 2px }
+.scene .plaque { --day: #1f5c54 }
+.scene .sign { fill: #fbf1da; font-size: 12px; letter-spacing: 1.5px }
 .scene .gauge { fill: #fff; font-size: 19px }
 .scene .callout { fill: #fff; font-size: 18px; stroke: #24323f; stroke-width: 4; stroke-linejoin: round; paint-order: stroke }
 .scene .buckets { stroke: #17629c }

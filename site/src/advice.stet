@@ -9,6 +9,7 @@ const few_walkers = 3
 
 // Only the hours from `first_hour` on are judged, since the others can't be changed.
 pub fn advice(report: Report, first_hour: Int) -> Text {
+  if first_hour >= hour_count { return "That was the last car. Good night." }
   if first_short_of(:water, report, first_hour) is some(hour) {
     return "The water runs short at {clock_time(hour * 60)}. Cut the downhill fare around then, "
       + "even below zero, and riders will do its work. Or charge more to go up."
@@ -28,7 +29,7 @@ pub fn advice(report: Report, first_hour: Int) -> Text {
   }
 
   (crowd, hour) =
-    worst else return "Hardly anyone takes the stairs. Might they stand a higher fare?"
+    worst else return "Few take the stairs from now on. Might they stand a higher fare?"
   "{crowd.label}: {most_walked} take the stairs at {clock_time(hour * 60)}. A lower fare or a "
     + "shorter wait would win them, and today’s riders are tomorrow’s regulars."
 }
@@ -40,7 +41,7 @@ fn first_short_of(shortage: Shortage, report: Report, first_hour: Int) -> Int? {
 test "a lack of water comes before full cars, and those before walkers" {
   var report = Report { whole_day: Tally {}, hours: List.filled(hour_count, Tally {}) }
   report.hours[1].flows[Int(Crowd.fish)].walked = 2
-  expect advice(report, 0).starts_with("Hardly anyone")
+  expect advice(report, 0).starts_with("Few take the stairs")
   report.hours[2].flows[Int(Crowd.bread)].walked = 9
   report.hours[3].flows[Int(Crowd.stone)].walked = 4
   expect advice(report, 0).starts_with("Bread carts: 9 take the stairs at 08:00.")
@@ -49,5 +50,5 @@ test "a lack of water comes before full cars, and those before walkers" {
   expect advice(report, 2).starts_with("The cars are full at 10:00.")
   report.hours[9].shortages = [:water]
   expect advice(report, 2).starts_with("The water runs short at 15:00.")
-  expect advice(report, hour_count).starts_with("Hardly anyone")
+  expect advice(report, hour_count).starts_with("That was the last car.")
 }

@@ -72,3 +72,12 @@ test "a day that's finished in another tab isn't paid for twice" {
 test "a save that can't be read gives a new game" {
   expect almanac(open_game(`{"timetable": {"hours": []}}`)) == ["Day 1", "Fair", "06:00", "$25.00"]
 }
+
+test "every tab fits a phone" {
+  tab = open_tab("/")
+  tab.resize(360, 740)
+  for name in ["Timetable", "Build", "Town", "Goals", "Ledger"] {
+    tab.click(name)
+    expect not tab.overflows_horizontally(css("html"))
+  }
+}

@@ -15,9 +15,10 @@ pub fn almanac(tab: BrowserTab) -> List<Text> { tab.texts(css(".almanac > *")) }
 
 // Plays the first `minutes` of the day, and pauses.
 pub fn play_for(tab: BrowserTab, minutes: Int) {
-  tab.set_frame_rate(8)
+  tab.set_frame_rate(4)  // That's a frame for each minute of the day.
   tab.click("Open the line")
-  while almanac(tab)[2] < timetable.clock_time(minutes) { test_tabs.wait(125ms) }
+  test_tabs.wait(250ms * minutes)
+  while almanac(tab)[2] < timetable.clock_time(minutes) { test_tabs.wait(250ms) }
   tab.click("Pause")
 }
 

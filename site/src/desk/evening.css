@@ -1,4 +1,6 @@
 .evening { display: grid; gap: 14px; width: min(27rem, 94vw); background: var(--panel) }
+.evening > * { margin: 0 }
+dt { font-size: inherit }
 h2 { font-size: 24px }
 dl { display: grid; grid-template-columns: 1fr; gap: 4px; margin: 0 }
 dl > div { display: flex; justify-content: space-between; gap: 16px }

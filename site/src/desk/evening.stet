@@ -58,7 +58,7 @@ view Finale(days: Int) {
     <h3>"Downhill pays for uphill"</h3>
     <p>
       "The bread and the sightseers all but lift each other, and the town can’t remember how it "
-      "managed with stairs. You fulfilled the charter in {days.with_noun("day", "days")}."
+      "managed with stairs. You met every goal in {days.with_noun("day", "days")}."
     </p>
   </div>
 }

@@ -5,11 +5,11 @@ import ../words { signed }
 
 table request(goal: Goal) -> Str {
   :custom   => "Too many take the stairs. Find fares and a timetable that suit them."
-  :ballast  => "Quarry stone is heavy enough to lift three people, but it rides only if it’s paid to."
+  :ballast  => "A load of stone weighs as much as three people. Pay it to ride down, from 11:00 on."
   :thrift   => "Let downhill traffic do most of the lifting."
   :dividend => "The shareholders would like to see something for their money."
   :crowds   => "Build attractions, and give the regulars time to come."
-  :harmony  => "Let the morning’s bread haul up the water that lifts the evening’s sightseers."
+  :harmony  => "With a return tank, the morning’s bread can haul up the water for the evening."
 }
 
 pub view NextGoal() {
@@ -17,7 +17,7 @@ pub view NextGoal() {
     if Goal.all.first_where(goal => not session.current.goals_met.has(goal)) is some(goal) {
       <GoalCard goal={goal}/>
     } else {
-      <h3>"The charter is fulfilled"</h3>
+      <h3>"Every goal is met"</h3>
       <p>"The railway is yours to run as you please. Can you get everyone off the stairs?"</p>
     }
   </section>

@@ -40,9 +40,9 @@ test "the last goal is celebrated once, and the game goes on" {
   met = `["custom", "thrift", "dividend", "crowds", "harmony"]`
   tab = open_game("\{\"goals_met\": {met}, \"timetable\": {generous()}}")
   tab.click("Skip to evening")
-  expect tab.has_text(css(".finale"), "You fulfilled the charter in 1 day.")
+  expect tab.has_text(css(".finale"), "You met every goal in 1 day.")
   tab.click("Next morning")
-  expect tab.is_visible("The charter is fulfilled")
+  expect tab.is_visible("Every goal is met")
   tab.click("Skip to evening")
   expect tab.count(css(".finale")) == 0
 }

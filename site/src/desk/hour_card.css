@@ -4,6 +4,8 @@ header small { flex: 1; white-space: nowrap }
 h3 { font-size: 18px }
 small { color: var(--muted-foreground); font-size: 12px }
 
+@media (max-width: 560px) { header .stepper { flex-basis: 100% } }
+
 .side { padding-top: 6px; border-top: 3px solid var(--down) }
 .side.up { border-color: var(--up) }
 

@@ -13,7 +13,11 @@ pub view HourCard(hour: Hour) {
   <section class="hour-card">
     <header>
       <h3>"{clock_time(hour * 60)} to {clock_time(hour * 60 + 60)}"</h3>
-      <small>"{buckets(@tally.poured)} poured, {dollars(@tally.profit())} profit"</small>
+      <small>
+        "{buckets(@tally.poured)} poured, "
+        if @tally.returned > 0 { "{@tally.returned} brought back, " }
+        "{dollars(@tally.profit())} profit"
+      </small>
       <Stepper setting={:trips} hour={hour}/>
     </header>
     <Side direction={:down} setting={:down_fare} hour={hour}/>

@@ -32,12 +32,12 @@ pub view Ledger() {
 
 view Trips() {
   live columns = [
-    column("time", "Left"),
-    column("down_kg", "Down", numeric: true),
-    column("buckets", "Buckets", numeric: true),
-    column("up_kg", "Up", numeric: true),
-    column("riders", "Riders", numeric: true),
-    column("fares", "Fares", numeric: true),
+    column("time", "Left", width: 72),
+    column("down_kg", "Down", width: 88, numeric: true),
+    column("buckets", "Buckets", width: 88, numeric: true),
+    column("up_kg", "Up", width: 88, numeric: true),
+    column("riders", "Riders", width: 88, numeric: true),
+    column("fares", "Fares", width: 88, numeric: true),
   ]
   live rows = session.today.trips.reversed().map(trip_row)
   live table = data_table.table(@rows, row => row.time, @columns, is_paged: false)
@@ -63,11 +63,11 @@ view Trips() {
 
 view PastDays() {
   live columns = [
-    column("number", "Day"),
-    column("rode", "Rode", numeric: true),
-    column("walked", "Walked", numeric: true),
-    column("balance", "Balance", numeric: true),
-    column("profit", "Profit", numeric: true),
+    column("number", "Day", width: 64),
+    column("rode", "Rode", width: 88, numeric: true),
+    column("walked", "Walked", width: 88, numeric: true),
+    column("balance", "Balance", width: 88, numeric: true),
+    column("profit", "Profit", width: 88, numeric: true),
   ]
   live rows = session.current.history.reversed()
   live table = data_table.table(@rows, row => "{row.number}", @columns, is_paged: false)
@@ -81,6 +81,8 @@ view PastDays() {
   >
     view cell(row, field) {
       match field {
+        "rode" => "{row.rode.with_commas()}"
+        "walked" => "{row.walked.with_commas()}"
         "balance" => "{row.balance}%"
         "profit" => "{dollars(row.profit)}"
         else => "{@table.cell_text(row, field)}"

@@ -4,6 +4,7 @@ import ../helpers { play_for }
 with test_tabs
 
 test "the ledger lists the trips that have left, and then the day" {
+  set_time_limit(120s)
   tab = open_tab("/")
   tab.click("Ledger")
   expect tab.is_visible("No car has left yet today.") and tab.is_visible("This is your first day.")

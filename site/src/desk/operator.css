@@ -3,4 +3,5 @@ h3 { font-size: 15px }
 
 /* The advice changes during a drag, and mustn't move the bars from under the pointer. */
 p { min-height: 2lh }
-@media (max-width: 560px) { p { min-height: 4lh } }
+@media (max-width: 960px) { p { min-height: 3lh } }
+@media (max-width: 560px) { p { min-height: 4lh; font-size: 13px } }

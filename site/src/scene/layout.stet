@@ -47,7 +47,12 @@ pub fn on_track(car: Car, height: F64) -> Point {
 }
 
 // `buckets` is what's in the car's tank just now.
-pub data Pose { height: F64, riders: List<Rider> = [], buckets: F64 = 0.0 }
+pub data Pose {
+  height: F64,
+  riders: List<Rider> = [],
+  buckets: F64 = 0.0,
+  is_filling: Bool = false,
+}
 
 pub fn trip_under_way(day: Day, clock: F64) -> read Trip? {
   trip = try day.trips.last()
@@ -58,22 +63,18 @@ fn progress(trip: Trip, clock: F64) -> F64 {
   (clock - F64(trip.departure.minute)) / F64(trip_minutes)
 }
 
-pub fn is_filling(day: Day, clock: F64) -> Bool {
-  trip_under_way(day, clock) is some(trip)
-    and trip.poured > 0
-    and progress(trip, clock) < filling_share
-}
-
 // The red car starts the day at the top, and the two change places on each trip.
 pub fn pose(car: Car, day: Day, clock: F64) -> Pose {
   ends_at_top = (car == :red) == (day.trips.size % 2 == 0)
   trip = trip_under_way(day, clock) else return Pose { height: if ends_at_top { 1.0 } else { 0.0 } }
   filled = min(progress(trip, clock) / filling_share, 1.0)
   traveled = eased((progress(trip, clock) - filling_share) / (1.0 - filling_share))
-  if ends_at_top {
-    Pose { height: traveled, riders: trip.up, buckets: F64(trip.returned) * filled }
-  } else {
-    Pose { height: 1.0 - traveled, riders: trip.down, buckets: F64(trip.poured) * filled }
+  buckets = if ends_at_top { trip.returned } else { trip.poured }
+  Pose {
+    height: if ends_at_top { traveled } else { 1.0 - traveled },
+    riders: if ends_at_top { trip.up } else { trip.down },
+    buckets: F64(buckets) * filled,
+    is_filling: buckets > 0 and filled < 1.0,
   }
 }
 

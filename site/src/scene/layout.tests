@@ -15,8 +15,8 @@ fn after_first_car() -> Day {
 
 test "the cars wait while the tank fills, and then change places" {
   day = after_first_car()
-  expect is_filling(day, 15.5) and pose(:red, day, 15.5).height == 1.0
-  expect not is_filling(day, 18.0) and pose(:red, day, 18.0).buckets == 12.0
+  expect pose(:red, day, 15.5).is_filling and pose(:red, day, 15.5).height == 1.0
+  expect not pose(:red, day, 18.0).is_filling and pose(:red, day, 18.0).buckets == 12.0
   expect pose(:green, day, 18.0).riders == [crate] and pose(:red, day, 18.0).riders.is_empty()
   expect pose(:red, day, 20.0) == Pose { height: 0.0 }
   expect pose(:green, day, 20.0) == Pose { height: 1.0 }

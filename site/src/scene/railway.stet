@@ -3,14 +3,14 @@ import ../rules/day { Day }
 import ../rules/reservoir { Reservoir }
 import ../rules/trips { Rig }
 import ./figures { Figure, Queue }
-import ./layout { Car, Pose, foot, is_filling, on_track, pose, slope, top, trip_under_way }
+import ./layout { Car, Pose, foot, on_track, pose, slope, top, trip_under_way }
 
 // The rails run on below the lower platform, for the tank that hangs under a car.
 const rail_start = -0.3
 
 pub view Railway(day: Day, clock: F64) {
   <Platforms/>
-  <Waterworks water={day.water} is_pouring={is_filling(day, clock)}/>
+  <Waterworks water={day.water}/>
   for car in Car.all { <path class="track-bed" d={rail(car, from: rail_start)}/> }
   for car in Car.all { <path class="sleepers" d={rail(car, from: rail_start)}/> }
   for car in Car.all { <path class="rail" d={rail(car, from: rail_start)}/> }
@@ -38,9 +38,15 @@ view Platforms() {
     class="rock-shade"
     d="M0 455H184v6H0zM22 520v-24a18 18 0 0 1 36 0v24zm52 0v-24a18 18 0 0 1 36 0v24zm52 0v-24a18 18 0 0 1 36 0v24z"
   />
-  <text class="sign" x="92" y="474">"HARBOR"</text>
+  <Sign x={92} y={474} name="HARBOR"/>
   <path class="rock" d="M572 215H800v8H572z"/>
-  <text class="sign" x="756" y="184">"HILLTOP"</text>
+  <path class="timber" d="M728 215v-40h2v40zm58 0v-40h2v40z"/>
+  <Sign x={758} y={183} name="HILLTOP"/>
+}
+
+view Sign(x: Int, y: Int, name: Str) {
+  <rect class="plaque" x={x - 38} y={y - 12} width="76" height="16" rx="3"/>
+  <text class="sign" x={x} y={y}>{name}</text>
 }
 
 view Pulley(turn: F64) {
@@ -51,7 +57,7 @@ view Pulley(turn: F64) {
 }
 
 // The reservoir is drawn in section, and its area grows with what it holds.
-view Waterworks(water: Reservoir, is_pouring: Bool) {
+view Waterworks(water: Reservoir) {
   live width = 28.0 + F64(water.capacity).sqrt() * 2.4
   live height = 24.0 + F64(water.capacity).sqrt() * 1.5
   live depth = @height * F64(water.level) / F64(water.capacity)
@@ -64,9 +70,6 @@ view Waterworks(water: Reservoir, is_pouring: Bool) {
     <path class="trickle" d="M{@width + 4.0} {-@height - 13.0}q-12 0-12 13V{-@depth}"/>
     <text class="gauge" x={@width / 2.0 - 3.0} y={6.0 - @height / 2.0}>"{water.level}"</text>
     <path class="pipe" d="M12 6v8"/>
-    if is_pouring {
-      <path class="stream" d="M12 14v52"/>
-    }
   </g>
 }
 
@@ -82,6 +85,7 @@ view Carriage(car: Car, rig: Rig, pose: Pose) {
   <g class="car {car.name}" transform="translate({on_track(car, pose.height).text()})">
     <path class="tank" d="M0 0H{-@length}v{@drop}z"/>
     <path class="water" d="M{-@length} {@drop}v{-@drop * @filled}h{@length * @filled}z"/>
+    if pose.is_filling { <path class="stream" d="M{9.0 - @length} 0V{@drop - 9.0}"/> }
     <path class="frame" d="M0 0H{-@length}v{@drop}z"/>
     for share in [0.2, 0.86] key share.to_fixed(2) {
       <circle class="wheel" cx={-@length * share} cy={@drop * share - 1.0} r="4.5"/>

@@ -52,7 +52,7 @@ pub view Sky(minute: Int, weather: Weather) {
   <rect width="800" height="400" fill="url(#sky)"/>
   <g class="stars" opacity={F64(minute - sunset_minute + 30).clamp(0.0, 90.0) / 90.0}>
     for i in 0..40 {
-      <circle cx={i * 197 % 790} cy={i * i * 37 % 250} r={1.0 + F64(i % 3) / 4.0}/>
+      <circle cx={i * 97 % 790} cy={i * i * 37 % 251} r={1.0 + F64(i % 3) / 4.0}/>
     }
   </g>
   if weather == :rain {
