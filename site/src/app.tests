@@ -1,5 +1,5 @@
 import test_tabs { css, open_tab, wait }
-import ./helpers { almanac, open_game, play_for }
+import ./helpers { almanac, open_game, play_for, tap_key }
 
 with test_tabs
 
@@ -80,4 +80,28 @@ test "every tab fits a phone" {
     tab.click(name)
     expect not tab.overflows_horizontally(css("html"))
   }
+}
+
+test "a tab that missed another's save doesn't close the books over it" {
+  tab = open_tab("/")
+  play_for(tab, 20)
+  tab.store(:local, "railway", `{"day_number": 4, "cash": 900}`, is_heard: false)
+  tab.click("Skip to evening")
+  expect almanac(tab) == ["Day 4", "Rain", "06:00", "$9.00"] and tab.count(css("dialog dd")) == 0
+}
+
+test "the game goes on when it can't be saved" {
+  tab = open_tab("/")
+  tab.set_storage_full(true)
+  tap_key(tab, "Downhill fare at 11:00", "down", 8)
+  tab.click("Skip to evening")
+  tab.click("Next morning")
+  expect almanac(tab) == ["Day 2", "Fair", "06:00", "$39.70"]
+}
+
+test "nothing that's clicked at random breaks the page" {
+  set_time_limit(120s)
+  tab = open_game(`{"cash": 100000}`)
+  tab.set_frame_rate(2)
+  tab.run_random_steps(60)
 }

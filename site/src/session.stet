@@ -93,8 +93,10 @@ fn advance_to(minute: F64) {
 
 fn close_for_the_night() {
   (morning, day) = (copy @current, copy @today)
-  goals =
-    @saved.change(it => if it.day_number == morning.day_number { it.end_day(day) } else { [] })
+
+  // If another tab has changed the game meanwhile, this day no longer belongs to it.
+  met = @saved.change(it => if it == morning { some(it.end_day(day)) } else { none })
+  goals = met else return back_to_morning()
   @is_playing = false
   @evening = Evening { morning, goals }
 }

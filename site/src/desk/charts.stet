@@ -19,7 +19,13 @@ pub view WeightChart(report: Report, edit chosen: Hour) {
   </div>
   <div class="hours weights" role="img" aria-label="The weight that goes down and up in each hour">
     for hour, tally in report.hours key hour {
-      <div class="pair" class.chosen={hour == @chosen} on.click={@chosen = hour}>
+      // The buttons of the axis choose an hour too, and can be reached by the keyboard.
+      <div
+        role="presentation"
+        class="pair"
+        class.chosen={hour == @chosen}
+        on.click={@chosen = hour}
+      >
         <Stack class="down" flow={tally.going(:down)} buckets={tally.poured} full_kg={@tallest_kg}/>
         <Stack class="up" flow={tally.going(:up)} buckets={tally.returned} full_kg={@tallest_kg}/>
       </div>

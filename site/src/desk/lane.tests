@@ -72,3 +72,14 @@ test "a change in the middle of an hour leaves the trips that have gone, and the
   tab.click("Next morning")
   expect tab.texts(css(".cash")) == ["$26.50"] and outlook(tab)[1] == "0"
 }
+
+test "a drag that closing time interrupts doesn't go on drawing the next morning" {
+  tab = open_tab("/")
+  point(tab, 0, 1.0)
+  tab.pointer_down()
+  tab.press("e")
+  tab.pointer_up()
+  tab.click("Next morning")
+  point(tab, 3, 0.0)
+  expect down_fares(tab).starts_with("70 15 15 15 15")
+}
