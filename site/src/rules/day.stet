@@ -66,6 +66,12 @@ pub fn Day.play_minute(edit self, timetable: Timetable) {
     next_car is some(car) and rider.will_ride(car.up_fare, car.minute)
   }
 
+  // Whoever walked in this minute turned down that very car, and any trip was that car, on time.
+  claim every i in (old @walkers).size..@walkers.size { @walkers[i].refused == next_car }
+  claim every i in (old @trips).size..@trips.size {
+    @trips[i].departure == next_car and @trips[i].departure.minute == old @minute
+  }
+
   @water.trickle((@minute + 1) * @spring / 60 - @minute * @spring / 60)
   @admit_arrivals()
   next = timetable.next_departure(@minute)

@@ -25,6 +25,12 @@ pub fn Rider.will_ride(self, fare: Int, leaves: Int) -> Bool {
 }
 
 pub fn Rider.will_wait_for(self, next: Departure?) -> Bool {
+  claim result
+    == (next is some(car) and match @crowd.direction {
+      :down => car.down_fare + (car.minute - @arrived) <= @limit
+      :up => car.up_fare + (car.minute - @arrived) <= @limit
+    })
+
   car = next else return false
   @will_ride(car.fare(@crowd.direction), car.minute)
 }

@@ -75,6 +75,14 @@ pub fn Timetable.next_departure(self, minute: Size) -> Departure? {
       and car.up_fare == @hours[car.minute / 60].up_fare
   }
 
+  // No earlier car is passed over.
+  claim every hour in 0..hour_count {
+    every cars_after in 0..@hours[hour].trips {
+      spec due = hour * 60 + last_car_minute - cars_after * (60 / @hours[hour].trips)
+      due < minute or (result is some(car) and car.minute <= due)
+    }
+  }
+
   for hour in minute / 60..hour_count {
     Service { down_fare, up_fare, trips } = @hours[hour]
     for cars_after in reverse 0..trips {
