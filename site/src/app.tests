@@ -105,3 +105,13 @@ test "nothing that's clicked at random breaks the page" {
   tab.set_frame_rate(2)
   tab.run_random_steps(60)
 }
+
+test "the weather that's promised for tomorrow is the weather that comes" {
+  tab = open_game(`{"day_number": 3}`)
+  expect tab.count(css(".rain")) == 0
+  tab.click("Skip to evening")
+  expect tab.is_visible("Tomorrow: Rain. The spring will give 30 buckets an hour.")
+  tab.click("Next morning")
+  expect almanac(tab)[1] == "Rain" and tab.count(css(".rain")) == 1
+  expect tab.has_text(css(".crowd-bread small"), "limits 20 to 50¢")
+}

@@ -34,3 +34,16 @@ test "nothing is built once the line has opened" {
   expect tab.is_disabled("Build Stone cistern for $25")
   expect tab.is_visible("The builders work only in the morning, before you open the line.")
 }
+
+// The 06:35 has 418 kg going down and 118 going up, which leaves 180 kg beyond the margin.
+test "a return tank turns the morning's spare weight into water" {
+  set_time_limit(120s)
+  tab = open_game(`{"water": 20, "built": ["return_tank"]}`)
+  expect tab.texts(css(".hour-card header small"))
+    == ["3 buckets poured, 9 brought back, $2.25 profit"]
+  play_for(tab, 36)
+  expect tab.texts(css(".beam p")) == ["418 kg + 0 buckets", "118 kg + 9 buckets + margin"]
+  expect tab.texts(css(".gauge, .buckets")) == ["38", "9 returned"]
+  tab.click("Ledger")
+  expect tab.texts(css(".trips-run td"))[..3] == ["06:35", "418 kg", "9 back"]
+}

@@ -1,4 +1,6 @@
+import json
 import test_tabs { css, open_tab }
+import ../helpers { open_game }
 
 with test_tabs
 
@@ -12,4 +14,17 @@ test "a day's rides become the next day's regulars" {
   expect tab.texts(css(".census .crowd-bread small")) == ["39 today"]
   at_seven = css(".census .crowd-bread .hour:nth-child(2)")
   expect tab.attribute(at_seven, "aria-label") == "07:00: 14 as usual, and 2 by habit"
+}
+
+test "a house goes up for every 25 regulars" {
+  expect open_tab("/", browser: "new").count(css(".house")) == 5
+  strengths = List.filled_by(192, slot => if slot < 6 { 109 } else { 0 })
+  tab = open_game("\{\"habits\": \{\"strengths\": {json.encode(strengths)}}}")
+  tab.click("Town")
+  expect tab.texts(css(".regulars")) == ["60 regulars"] and tab.count(css(".house")) == 7
+
+  // The busiest hour is now bread's first, with 14 as usual and 10 by habit.
+  first_hour = ".census .crowd-bread .hour:first-child"
+  expect tab.attribute(css("{first_hour} .usual"), "style") == "height: 58%;"
+  expect tab.attribute(css("{first_hour} .habit"), "style") == "height: 41%;"
 }
