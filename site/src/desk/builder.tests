@@ -44,6 +44,8 @@ test "a return tank turns the morning's spare weight into water" {
   play_for(tab, 36)
   expect tab.texts(css(".beam p")) == ["418 kg + 0 buckets", "118 kg + 9 buckets + margin"]
   expect tab.texts(css(".gauge, .buckets")) == ["38", "9 returned"]
+  depth = (tab.attribute(css(".stored"), "height") else "").to_float() else 0.0
+  expect depth.is_near(37.4 * 38.0 / 80.0, 0.1)
   tab.click("Ledger")
   expect tab.texts(css(".trips-run td"))[..3] == ["06:35", "418 kg", "9 back"]
 }

@@ -1,5 +1,5 @@
 import test_tabs { BrowserTab, css, open_tab }
-import ../helpers { play_for }
+import ../helpers { open_game, play_for, tap_key }
 
 with test_tabs
 
@@ -46,4 +46,13 @@ test "the reservoir's chart shows its level, and the hours when it's short" {
   path = tab.attribute(css(".levels path"), "d") else ""
   expect path.starts_with("M0 80V0") and path.contains("L60 2L") and path.contains("L360 78L")
   expect tab.count(css(".levels .dry")) == 11 and tab.count(css(".levels .dry:nth-child(5)")) == 0
+}
+
+// With only the first hour open, the tallest bar is the 2,530 kg that walks down at 07:00.
+test "water that's brought back tops the uphill bar, and is in the evening's books" {
+  tab = open_game(`{"water": 20, "built": ["return_tank"]}`)
+  for hour in 7..22 { tap_key(tab, "Trips at {hour.zero_pad(2)}:00", "down", 3) }
+  expect heights(tab, 0, "up") == ["24.6%", "7.1%", "0%"]
+  tab.click("Skip to evening")
+  expect tab.texts(css("dialog dd"))[..5] == ["16", "413", "3 buckets", "9 buckets", "100%"]
 }
