@@ -10,6 +10,6 @@ h3 { font-size: 15px }
 .target.met { --fill: var(--up) }
 .target small { color: var(--muted-foreground); font-size: 12px }
 
-progress { width: 100%; height: 7px }
+progress { width: 100% }
 progress::-webkit-progress-value { background: var(--fill) }
 progress::-moz-progress-bar { background: var(--fill) }

@@ -1,2 +1,3 @@
 .ledger { display: grid; grid-template-columns: minmax(0, 1fr); gap: 16px; --row-background: var(--panel) }
-h3 { margin-bottom: 6px; font-size: 15px }
+section { display: grid; grid-template-columns: minmax(0, 1fr); gap: 8px }
+h3 { font-size: 15px }

@@ -7,6 +7,9 @@ import ../rules/trips { Trip }
 import ../session
 import ../words { dollars, kilograms }
 
+// This is the data table's usual page.
+const rows_to_a_page = 25
+
 // `buckets` is negative for a trip that brought water back.
 data TripRow { time: Text, down_kg: Int, buckets: Int, up_kg: Int, riders: Int, fares: Int }
 
@@ -32,21 +35,20 @@ pub view Ledger() {
 
 view Trips() {
   live columns = [
-    column("time", "Left", width: 72),
-    column("down_kg", "Down", width: 88, numeric: true),
-    column("buckets", "Buckets", width: 88, numeric: true),
-    column("up_kg", "Up", width: 88, numeric: true),
-    column("riders", "Riders", width: 88, numeric: true),
-    column("fares", "Fares", width: 88, numeric: true),
+    column("time", "Left"),
+    column("down_kg", "Down", numeric: true),
+    column("buckets", "Buckets", numeric: true),
+    column("up_kg", "Up", numeric: true),
+    column("riders", "Riders", numeric: true),
+    column("fares", "Fares", numeric: true),
   ]
   live rows = session.today.trips.reversed().map(trip_row)
-  live table = data_table.table(@rows, row => row.time, @columns, is_paged: false)
+  live table = data_table.table(@rows, row => row.time, @columns)
 
   <data_table.Table
     table={@table}
     label="Today’s trips"
     empty="No car has left yet today."
-    cards={false}
     style.max-height="22rem"
   >
     view cell(row, field) {
@@ -59,24 +61,24 @@ view Trips() {
       }
     }
   </data_table.Table>
+  if @rows.size > rows_to_a_page { <data_table.Footer table={@table}/> }
 }
 
 view PastDays() {
   live columns = [
-    column("number", "Day", width: 64),
-    column("rode", "Rode", width: 88, numeric: true),
-    column("walked", "Walked", width: 88, numeric: true),
-    column("balance", "Balance", width: 88, numeric: true),
-    column("profit", "Profit", width: 88, numeric: true),
+    column("number", "Day"),
+    column("rode", "Rode", numeric: true),
+    column("walked", "Walked", numeric: true),
+    column("balance", "Balance", numeric: true),
+    column("profit", "Profit", numeric: true),
   ]
   live rows = session.current.history.reversed()
-  live table = data_table.table(@rows, row => "{row.number}", @columns, is_paged: false)
+  live table = data_table.table(@rows, row => "{row.number}", @columns)
 
   <data_table.Table
     table={@table}
     label="Days gone by"
     empty="This is your first day."
-    cards={false}
     style.max-height="16rem"
   >
     view cell(row, field) {
@@ -89,4 +91,5 @@ view PastDays() {
       }
     }
   </data_table.Table>
+  if @rows.size > rows_to_a_page { <data_table.Footer table={@table}/> }
 }
