@@ -40,6 +40,7 @@ pub fn total_kg(riders: [Rider]) -> Int { riders.sum(rider => Int(rider.kg)) }
 // Sends to the stairs those in a queue for whom the next car isn't worth it, and returns them.
 pub fn take_the_stairs(edit queue: List<Rider>, now: Int, next: Departure?) -> List<Walker> {
   claim queue == (old queue).filter(rider => rider.will_wait_for(next))
+  claim every rider in queue { rider.will_wait_for(next) }
   claim every walker in result { walker.refused == next }
   claim queue.size + result.size == (old queue).size
 
