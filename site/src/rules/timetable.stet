@@ -51,6 +51,14 @@ pub fn Timetable.get(self, setting: Setting, hour: Hour) -> Int {
 
 // A value that's out of range is taken as the nearest one that isn't.
 pub fn Timetable.set(edit self, setting: Setting, hour: Hour, wanted: Int) {
+  claim @get(setting, hour) == min(max(wanted, setting.lowest), setting.highest)
+
+  // Nothing else changes, so an hour that's past is safe from an edit to a later one.
+  claim every other in 0..hour_count { other == hour or @hours[other] == (old @hours)[other] }
+  claim every other: Setting {
+    other == setting or @get(other, hour) == (old self).get(other, hour)
+  }
+
   value = wanted.clamp(setting.lowest, setting.highest)
   match setting {
     :down_fare => @hours[hour].down_fare = value
@@ -66,8 +74,18 @@ pub fn Departure.fare(self, direction: Direction) -> Int {
   }
 }
 
+// An hour's cars are evenly spaced, and its last is at five to.
+pub spec fn Timetable.has_car_at(self, minute: Int) -> Bool {
+  if not (0 <= minute < closing_minute) { return false }
+  trips = @hours[minute / 60].trips
+  trips > 0 and (last_car_minute - minute % 60) % (60 / trips) == 0
+}
+
 // The first car that leaves at this minute or later, with the fares of the hour that it leaves in.
 pub fn Timetable.next_departure(self, minute: Size) -> Departure? {
+  // No car is made up, and one that's due now is the next.
+  claim if result is some(car) { @has_car_at(car.minute) }
+  claim @has_car_at(minute) == (result is some(car) and car.minute == minute)
   claim if result is some(car) {
     minute <= car.minute < closing_minute
       and @hours[car.minute / 60].trips > 0

@@ -17,6 +17,7 @@ fn only_at(hour: Hour, trips: TripCount) -> Timetable {
 test "cars are spread evenly, and the last leaves at five to" {
   expect departures(only_at(0, 1)) == ["06:55"]
   expect departures(only_at(3, 4)) == ["09:10", "09:25", "09:40", "09:55"]
+  expect departures(only_at(15, 5)) == ["21:07", "21:19", "21:31", "21:43", "21:55"]
   expect departures(only_at(15, 6)) == ["21:05", "21:15", "21:25", "21:35", "21:45", "21:55"]
   expect departures(only_at(3, 0)).is_empty()
 }
@@ -34,4 +35,16 @@ test "every car runs, and none leaves before the last is in" (trips: [TripCount;
       expect next >= minute + trip_minutes
     }
   }
+}
+
+test "a setting stops at the end of its range, and leaves the others alone" {
+  var timetable = Timetable()
+  timetable.set(:down_fare, 3, -99)
+  timetable.set(:up_fare, 3, 99)
+  timetable.set(:trips, 4, 7)
+  expect timetable.hours[2..5] == [
+    Service { down_fare: 15, up_fare: 30, trips: 3 },
+    Service { down_fare: -25, up_fare: 70, trips: 3 },
+    Service { down_fare: 15, up_fare: 30, trips: 6 },
+  ]
 }
