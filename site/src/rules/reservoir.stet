@@ -14,15 +14,28 @@ pub type Reservoir {
   claim @level == @at_dawn + @from_spring - @spilled - @poured + @returned
 
 pub fn Reservoir.new(capacity: Size, level: Size) -> Reservoir {
+  claim result.capacity == capacity and result.level == min(level, capacity)
+  claim result.at_dawn == result.level and result.is_untouched()
+
   at_dawn = min(level, capacity)
   Reservoir { capacity, level: at_dawn, at_dawn }
 }
 
-pub fn Reservoir.room(self) -> Int { @capacity - @level }
+pub spec fn Reservoir.is_untouched(self) -> Bool {
+  @from_spring == 0 and @spilled == 0 and @poured == 0 and @returned == 0
+}
+
+pub fn Reservoir.room(self) -> Int {
+  claim @level + result == @capacity
+
+  @capacity - @level
+}
 
 pub fn Reservoir.trickle(edit self, buckets: Size) {
   claim @level == min(old @level + buckets, @capacity)
+  claim @from_spring == old @from_spring + buckets
   claim @poured == old @poured and @returned == old @returned
+  claim @capacity == old @capacity and @at_dawn == old @at_dawn
 
   kept = min(buckets, @room())
   @level += kept
@@ -33,6 +46,8 @@ pub fn Reservoir.trickle(edit self, buckets: Size) {
 pub fn Reservoir.serve_trip(edit self, poured: Int, returned: Int) {
   proved require 0 <= poured <= @level and 0 <= returned <= @room()
   claim @poured == old @poured + poured and @returned == old @returned + returned
+  claim @from_spring == old @from_spring and @spilled == old @spilled
+  claim @capacity == old @capacity and @at_dawn == old @at_dawn
 
   @level += returned - poured
   @poured += poured

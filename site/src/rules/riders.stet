@@ -35,13 +35,20 @@ pub fn Rider.will_wait_for(self, next: Departure?) -> Bool {
   @will_ride(car.fare(@crowd.direction), car.minute)
 }
 
-pub fn total_kg(riders: [Rider]) -> Int { riders.sum(rider => Int(rider.kg)) }
+pub fn total_kg(riders: [Rider]) -> Int {
+  // The claims about the margin weigh the cars by this, so it can't be taken on trust.
+  claim result == riders.sum(rider => rider.kg)
+
+  riders.sum(rider => Int(rider.kg))
+}
 
 // Sends to the stairs those in a queue for whom the next car isn't worth it, and returns them.
 pub fn take_the_stairs(edit queue: List<Rider>, now: Int, next: Departure?) -> List<Walker> {
   claim queue == (old queue).filter(rider => rider.will_wait_for(next))
   claim every rider in queue { rider.will_wait_for(next) }
-  claim every walker in result { walker.refused == next }
+  claim result.map(walker => walker.rider)
+    == (old queue).filter(rider => not rider.will_wait_for(next))
+  claim every walker in result { walker.refused == next and walker.left == now }
   claim queue.size + result.size == (old queue).size
 
   var staying = List<Rider>(), leaving = List<Walker>()

@@ -19,6 +19,8 @@ pub type Trip {
   pub readonly returned: Int,
 }
   claim @poured >= 0 and @returned >= 0
+  // A car with nobody to carry either way doesn't run.
+  claim @down.size + @up.size > 0
   // The descending car outweighs the rising one by the margin.
   claim outweighs(
     total_kg(@down) + @poured * bucket_kg,
@@ -66,6 +68,12 @@ pub fn load(
   // Nor is anyone left at the top for want of someone to lift.
   claim if descending.size > 0 and outweighs(heaviest_kg, 0, rig.margin_kg) { result is not none }
 
+  // The return tank takes all that it can: one more bucket wouldn't fit, or wouldn't be lifted.
+  claim if result is some(trip) and trip.returned < min(rig.return_tank, water.room()) {
+    spec rising_kg = total_kg(trip.up) + (trip.returned + 1) * bucket_kg
+    not outweighs(total_kg(trip.down), rising_kg, rig.margin_kg)
+  }
+
   down = top[..min(rig.places, top.size)]
   down_kg = total_kg(down)
   for count in reverse 0..=min(rig.places, foot.size) {
@@ -83,6 +91,9 @@ pub fn load(
 }
 
 pub fn Trip.fares(self) -> Int {
+  // Each rider pays the fare that they agreed to, or is paid it.
+  claim result == @down.sum(_ => @departure.down_fare) + @up.sum(_ => @departure.up_fare)
+
   @down.size * @departure.down_fare + @up.size * @departure.up_fare
 }
 
