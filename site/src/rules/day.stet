@@ -37,6 +37,23 @@ pub type Day {
   claim @water.returned == @trips.sum(trip => trip.returned)
   // Everyone who has come is waiting, or has ridden, or has walked.
   claim @arrived == @top.size + @foot.size + @walkers.size + @trips.sum(trip => trip.riders())
+  // That's so rider by rider: nobody crosses twice, and nobody vanishes. Two riders may be alike.
+  claim @arrived <= @arrivals.size
+  claim every rider: Rider {
+    @arrivals[..@arrived].count_of(rider)
+      == @top.count_of(rider) + @foot.count_of(rider) + crossings(rider, @trips, @walkers)
+  }
+  // Nobody is carried the wrong way.
+  claim every trip in @trips {
+    trip.down.all(rider => rider.crowd.direction == :down)
+      and trip.up.all(rider => rider.crowd.direction == :up)
+  }
+
+// How many times this rider has crossed the hill, by car or by the stairs.
+spec fn crossings(rider: Rider, trips: [Trip], walkers: [Walker]) -> Int {
+  trips.sum(trip => trip.down.count_of(rider) + trip.up.count_of(rider))
+    + walkers.map(walker => walker.rider).count_of(rider)
+}
 
 spec fn fits(trip: Trip, rig: Rig) -> Bool {
   trip.margin_kg == rig.margin_kg
@@ -75,7 +92,7 @@ pub fn Day.play_minute(edit self, timetable: Timetable) {
   @water.trickle((@minute + 1) * @spring / 60 - @minute * @spring / 60)
   @admit_arrivals()
   next = timetable.next_departure(@minute)
-  @walkers += take_the_stairs(edit @top, @minute, next) + take_the_stairs(edit @foot, @minute, next)
+  @offer(next)
   if next is some(car) and car.minute == @minute { @dispatch(car) }
   @levels.push(@water.level)
   @minute += 1
@@ -97,6 +114,15 @@ fn Day.admit_arrivals(edit self) {
 
     @arrived += 1
   }
+}
+
+// Those for whom the next car isn't worth it leave both queues.
+fn Day.offer(edit self, next: Departure?) {
+  claim every rider in @top { rider.will_wait_for(next) }
+  claim every rider in @foot { rider.will_wait_for(next) }
+
+  @walkers += take_the_stairs(edit @top, @minute, next)
+  @walkers += take_the_stairs(edit @foot, @minute, next)
 }
 
 fn Day.dispatch(edit self, car: Departure) {

@@ -50,6 +50,10 @@ pub fn take_the_stairs(edit queue: List<Rider>, now: Int, next: Departure?) -> L
     == (old queue).filter(rider => not rider.will_wait_for(next))
   claim every walker in result { walker.refused == next and walker.left == now }
   claim queue.size + result.size == (old queue).size
+  claim every rider: Rider {
+    queue.count_of(rider) + result.map(walker => walker.rider).count_of(rider)
+      == (old queue).count_of(rider)
+  }
 
   var staying = List<Rider>(), leaving = List<Walker>()
   for rider in queue {
