@@ -1,8 +1,8 @@
 // One day on the railway, a minute at a time.
 import ./reservoir { Reservoir }
-import ./riders { Rider, Walker, take_the_stairs }
-import ./timetable { Departure, Timetable, closing_minute }
-import ./trips { Rig, Trip, load }
+import ./riders { Rider, Walker, are_in_order, take_the_stairs }
+import ./timetable { Departure, Direction, Timetable, closing_minute }
+import ./trips { Rig, Trip, load, takes_all_it_can }
 
 // Wages and wear, in cents.
 pub const trip_cost = 30
@@ -43,6 +43,9 @@ pub type Day {
     @arrivals[..@arrived].count_of(rider)
       == @top.count_of(rider) + @foot.count_of(rider) + crossings(rider, @trips, @walkers)
   }
+  // Each rider comes at their own minute, and no sooner or later.
+  claim are_in_order(@arrivals)
+  claim every i, rider in @arrivals { (i < @arrived) == (rider.arrived < @minute) }
   // Nobody is carried the wrong way.
   claim every trip in @trips {
     trip.down.all(rider => rider.crowd.direction == :down)
@@ -63,14 +66,33 @@ spec fn fits(trip: Trip, rig: Rig) -> Bool {
     and trip.returned <= rig.return_tank
 }
 
-// `spring` is in buckets an hour, and `arrivals` are in the order that they come.
+// `spring` is in buckets an hour.
 pub fn Day.new(rig: Rig, water: Reservoir, spring: Size, take arrivals: List<Rider>) -> Day {
   proved require water.poured == 0 and water.returned == 0
+  proved require are_in_order(arrivals)
 
   Day { rig, water, spring, arrivals }
 }
 
 pub fn Day.is_over(self) -> Bool { @minute >= closing_minute }
+
+spec fn going(direction: Direction, riders: [Rider]) -> [Rider] {
+  riders.filter(rider => rider.crowd.direction == direction)
+}
+
+spec fn willing(queue: [Rider], next: Departure?) -> [Rider] {
+  queue.filter(rider => rider.will_wait_for(next))
+}
+
+// The first trip that has left since the day stood as it did `earlier`.
+spec fn Day.trip_since(self, earlier: Day) -> Trip? { @trips.get(earlier.trips.size) }
+
+// Whether the day's queues are what a trip leaves of these, when it takes its riders from the
+// front.
+spec fn are_left_by(trip: Trip?, top: [Rider], foot: [Rider], day: Day) -> Bool {
+  made = trip else return top == day.top and foot == day.foot
+  top == made.down + day.top and foot == made.up + day.foot
+}
 
 pub fn Day.play_minute(edit self, timetable: Timetable) {
   // Nobody stays in a queue once the next car has stopped being worth it.
@@ -84,18 +106,37 @@ pub fn Day.play_minute(edit self, timetable: Timetable) {
   }
 
   // Whoever walked in this minute turned down that very car, and any trip was that car, on time.
-  claim every i in (old @walkers).size..@walkers.size { @walkers[i].refused == next_car }
+  claim every i in (old @walkers).size..@walkers.size {
+    @walkers[i].refused == next_car and @walkers[i].left == old @minute
+  }
+
   claim every i in (old @trips).size..@trips.size {
     @trips[i].departure == next_car and @trips[i].departure.minute == old @minute
   }
 
-  @water.trickle((@minute + 1) * @spring / 60 - @minute * @spring / 60)
-  @admit_arrivals()
-  next = timetable.next_departure(@minute)
-  @offer(next)
-  if next is some(car) and car.minute == @minute { @dispatch(car) }
+  // What has happened stays as it was, and at most one car leaves.
+  claim @walkers.starts_with(old @walkers) and @trips.starts_with(old @trips)
+  claim @trips.size <= (old @trips).size + 1
+
+  // Newcomers join the back of their queue, the willing keep their order, and the car takes its
+  // riders from the front.
+  spec newcomers = (old @arrivals).filter(rider => rider.arrived == old @minute)
+  spec top = willing(old @top + going(:down, newcomers), next_car)
+  spec foot = willing(old @foot + going(:up, newcomers), next_car)
+  claim are_left_by(@trip_since(old self), top, foot, self)
+
+  // A car that's due is loaded, with all the water that there is by then.
+  spec level = min(old @water.level + (old self).trickle(), old @water.capacity)
+  claim if timetable.has_car_at(old @minute) {
+    takes_all_it_can(@trip_since(old self), @rig, level, top, foot)
+  }
+
+  now = @minute
+  next = timetable.next_departure(now)
+  @tick()
+  @offer(next, now)
+  if next is some(car) and car.minute == now { @dispatch(car) }
   @levels.push(@water.level)
-  @minute += 1
 }
 
 // The same day, played on until closing time.
@@ -105,8 +146,23 @@ pub fn Day.played_out(take self, timetable: Timetable) -> Day {
   day
 }
 
-fn Day.admit_arrivals(edit self) {
+// The whole buckets that the spring gives in this minute.
+fn Day.trickle(self) -> Size { (@minute + 1) * @spring / 60 - @minute * @spring / 60 }
+
+// Lets a minute pass, in which the spring runs and riders come.
+fn Day.tick(edit self) {
+  spec newcomers = (old @arrivals).filter(rider => rider.arrived == old @minute)
+  claim @minute == old @minute + 1
+  claim @top == old @top + going(:down, newcomers) and @foot == old @foot + going(:up, newcomers)
+  claim @water.level == min(old @water.level + (old self).trickle(), @water.capacity)
+
+  @water.trickle(@trickle())
   while @arrivals.get(@arrived) is some(rider) and rider.arrived <= @minute {
+    invariant old @arrived <= @arrived <= @arrivals.size
+    invariant every i in old @arrived..@arrived { @arrivals[i].arrived == @minute }
+    invariant @top == old @top + going(:down, @arrivals[old @arrived..@arrived])
+    invariant @foot == old @foot + going(:up, @arrivals[old @arrived..@arrived])
+
     match rider.crowd.direction {
       :down => @top.push(rider)
       :up => @foot.push(rider)
@@ -114,23 +170,44 @@ fn Day.admit_arrivals(edit self) {
 
     @arrived += 1
   }
+
+  proof come_together(@arrivals, @minute, old @arrived, @arrived)
+  @minute += 1
+}
+
+proof fn come_together(riders: [Rider], minute: Int, first: Int, end: Int) {
+  require 0 <= first <= end <= riders.size
+  require every i, rider in riders { (rider.arrived == minute) == (first <= i < end) }
+  claim riders.filter(rider => rider.arrived == minute) == riders[first..end]
 }
 
 // Those for whom the next car isn't worth it leave both queues.
-fn Day.offer(edit self, next: Departure?) {
+fn Day.offer(edit self, next: Departure?, now: Int) {
+  claim @top == willing(old @top, next) and @foot == willing(old @foot, next)
   claim every rider in @top { rider.will_wait_for(next) }
   claim every rider in @foot { rider.will_wait_for(next) }
+  claim @walkers.starts_with(old @walkers)
+  claim every i in (old @walkers).size..@walkers.size {
+    @walkers[i].refused == next and @walkers[i].left == now
+  }
 
-  @walkers += take_the_stairs(edit @top, @minute, next)
-  @walkers += take_the_stairs(edit @foot, @minute, next)
+  @walkers += take_the_stairs(edit @top, now, next)
+  @walkers += take_the_stairs(edit @foot, now, next)
 }
 
 fn Day.dispatch(edit self, car: Departure) {
   proved require every rider in @top { rider.will_wait_for(car) }
   proved require every rider in @foot { rider.will_wait_for(car) }
+  claim takes_all_it_can(@trip_since(old self), @rig, old @water.level, old @top, old @foot)
+  claim are_left_by(@trip_since(old self), old @top, old @foot, self)
+  claim if @trip_since(old self) is some(made) {
+    @trips == old @trips + [made] and made.departure == car
+  } else {
+    @trips == old @trips
+  }
 
   trip = load(@rig, @water, car, @top, @foot) else {
-    @note_holdup(@top.size + @foot.size, :water)
+    @note_holdup(car, @top.size + @foot.size, :water)
     return
   }
 
@@ -138,12 +215,14 @@ fn Day.dispatch(edit self, car: Departure) {
   @top.remove_range(0, trip.down.size)
   @foot.remove_range(0, trip.up.size)
   @trips.push(trip)
-  @note_holdup(@top.size, :places)
-  @note_holdup(@foot.size, if trip.up.size == @rig.places { :places } else { :water })
+  @note_holdup(car, @top.size, :places)
+  @note_holdup(car, @foot.size, if trip.up.size == @rig.places { :places } else { :water })
 }
 
-fn Day.note_holdup(edit self, riders: Int, short_of: Shortage) {
-  if riders > 0 { @holdups.push(Holdup { minute: @minute, riders, short_of }) }
+fn Day.note_holdup(edit self, car: Departure, riders: Int, short_of: Shortage) {
+  if riders > 0 {
+    @holdups.push(Holdup { minute: car.minute, riders, short_of })
+  }
 }
 
 // Fares taken, less fares paid out and the cost of running the cars, in cents.

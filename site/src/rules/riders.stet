@@ -1,6 +1,6 @@
 // One person or cartload, and the choice between the railway and the stairs.
 import ./crowds { Crowd }
-import ./timetable { Departure }
+import ./timetable { Departure, closing_minute }
 
 pub type Kilograms = Int where 1 <= it <= 1000
 
@@ -33,6 +33,13 @@ pub fn Rider.will_wait_for(self, next: Departure?) -> Bool {
 
   car = next else return false
   @will_ride(car.fare(@crowd.direction), car.minute)
+}
+
+// Whether these riders all come while the line is open, and are listed in the order that they come.
+pub spec fn are_in_order(riders: [Rider]) -> Bool {
+  every i, rider in riders {
+    0 <= rider.arrived < closing_minute and every j in 0..i { riders[j].arrived <= rider.arrived }
+  }
 }
 
 pub fn total_kg(riders: [Rider]) -> Int {

@@ -1,7 +1,7 @@
 // Who comes to the stations today. Nothing here is random, so a rehearsal of a day is exact.
 import ./crowds { Crowd }
 import ./habits { Habits }
-import ./riders { Rider }
+import ./riders { Rider, are_in_order }
 import ./timetable { Hour, hour_count, last_car_minute }
 import ./weather { Weather }
 import ./works { Work, attraction_for }
@@ -22,6 +22,8 @@ pub fn Town.limits(self, crowd: Crowd) -> (Int, Int) {
 
 // All of the day's riders, in the order that they come.
 pub fn Town.arrivals(self) -> List<Rider> {
+  claim are_in_order(result)
+
   var riders = List<Rider>()
   for hour in 0..hour_count {
     for crowd in Crowd.all {
@@ -30,11 +32,17 @@ pub fn Town.arrivals(self) -> List<Rider> {
     }
   }
 
+  prove every rider in riders { 0 <= rider.arrived < hour_count * 60 }
   riders.sorted_by(rider => rider.arrived)
 }
 
 // A crowd's hour is cut into equal shares, and one rider comes at some point in each.
 fn Town.rider(self, crowd: Crowd, hour: Hour, place: Int, count: Int) -> Rider {
+  proved require 0 <= place < count
+
+  // Everyone comes in time for their own hour's last car.
+  claim result.crowd == crowd and hour * 60 <= result.arrived <= hour * 60 + last_car_minute
+
   seed = place + hour * 7 + Int(crowd) * 3
   (lowest, highest) = @limits(crowd)
   minutes = last_car_minute + 1

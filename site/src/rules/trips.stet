@@ -35,6 +35,35 @@ pub type Trip {
   claim every rider in @down { rider.will_ride(@departure.down_fare, @departure.minute) }
   claim every rider in @up { rider.will_ride(@departure.up_fare, @departure.minute) }
 
+// Whether a car that was due took all that it could from these queues, with `level` buckets to
+// hand. `trip` is none if it didn't run.
+pub spec fn takes_all_it_can(
+  trip: Trip?,
+  rig: Rig,
+  level: Int,
+  top: [Rider],
+  foot: [Rider],
+) -> Bool {
+  descending = top[..min(rig.places, top.size)]
+  heaviest_kg = total_kg(descending) + min(rig.tank, level) * bucket_kg
+
+  // Nobody is left at the foot who had a place, and could have been lifted in their turn.
+  lifts_all = every count in 1..=min(rig.places, foot.size) {
+    if outweighs(heaviest_kg, total_kg(foot[..count]), rig.margin_kg) {
+      trip is some(made) and made.up.size >= count
+    }
+  }
+
+  // Nor is anyone left at the top who had a place, even for want of someone to lift.
+  lowers_all = if descending.size > 0 and outweighs(heaviest_kg, 0, rig.margin_kg) {
+    trip is some(made) and made.down.size == descending.size
+  } else {
+    true
+  }
+
+  lifts_all and lowers_all
+}
+
 // Loads both cars from the front of their queues. If there isn't the water to lift everyone, the
 // last to come are left. It's none if nobody at all can be carried.
 pub fn load(
@@ -46,27 +75,17 @@ pub fn load(
 ) -> Trip? {
   proved require every rider in top { rider.will_ride(departure.down_fare, departure.minute) }
   proved require every rider in foot { rider.will_ride(departure.up_fare, departure.minute) }
-  spec descending = top[..min(rig.places, top.size)]
-  spec heaviest_kg = total_kg(descending) + min(rig.tank, water.level) * bucket_kg
   claim if result is some(trip) {
     trip.departure == departure
       and trip.margin_kg == rig.margin_kg
-      and trip.down == descending
+      and trip.down == top[..min(rig.places, top.size)]
       and trip.up.size <= min(rig.places, foot.size)
       and trip.up == foot[..trip.up.size]
       and trip.poured <= min(rig.tank, water.level)
       and trip.returned <= min(rig.return_tank, water.room())
   }
 
-  // Nobody is left at the foot who had a place, and could have been lifted in their turn.
-  claim every count in 1..=min(rig.places, foot.size) {
-    if outweighs(heaviest_kg, total_kg(foot[..count]), rig.margin_kg) {
-      result is some(trip) and trip.up.size >= count
-    }
-  }
-
-  // Nor is anyone left at the top for want of someone to lift.
-  claim if descending.size > 0 and outweighs(heaviest_kg, 0, rig.margin_kg) { result is not none }
+  claim takes_all_it_can(result, rig, water.level, top, foot)
 
   // The return tank takes all that it can: one more bucket wouldn't fit, or wouldn't be lifted.
   claim if result is some(trip) and trip.returned < min(rig.return_tank, water.room()) {
