@@ -14,8 +14,8 @@ pub data Holdup { minute: Int, riders: Int, short_of: Shortage }
 
 pub type Day {
   pub readonly rig: Rig,
-  spring: Size,
-  arrivals: List<Rider>,
+  pub readonly spring: Size,
+  pub readonly arrivals: List<Rider>,
   arrived: Size = 0,
   // The next minute to be played.
   pub readonly minute: Size = 0,
@@ -32,6 +32,8 @@ pub type Day {
   claim every rider in @foot { rider.crowd.direction == :up }
   // Every trip kept this railway's margin, and overfilled neither a car nor a tank.
   claim every trip in @trips { fits(trip, @rig) }
+  // The spring gives its hourly due, as each whole bucket fills.
+  claim @water.from_spring == @minute * @spring / 60
   // All the water that the trips used or brought back went through the reservoir.
   claim @water.poured == @trips.sum(trip => trip.poured)
   claim @water.returned == @trips.sum(trip => trip.returned)
@@ -68,13 +70,26 @@ spec fn fits(trip: Trip, rig: Rig) -> Bool {
 
 // `spring` is in buckets an hour.
 pub fn Day.new(rig: Rig, water: Reservoir, spring: Size, take arrivals: List<Rider>) -> Day {
-  proved require water.poured == 0 and water.returned == 0
+  proved require water.is_untouched()
   proved require are_in_order(arrivals)
+  claim result.rig == rig and result.water == water and result.spring == spring
+  claim result.arrivals == arrivals and result.minute == 0
 
   Day { rig, water, spring, arrivals }
 }
 
 pub fn Day.is_over(self) -> Bool { @minute >= closing_minute }
+
+// Playing changes neither the railway nor who is to come, and what has happened stays as it was.
+spec fn Day.follows(self, earlier: Day) -> Bool {
+  @rig == earlier.rig
+    and @spring == earlier.spring
+    and @arrivals == earlier.arrivals
+    and @water.capacity == earlier.water.capacity
+    and @water.at_dawn == earlier.water.at_dawn
+    and @trips.starts_with(earlier.trips)
+    and @walkers.starts_with(earlier.walkers)
+}
 
 spec fn going(direction: Direction, riders: [Rider]) -> [Rider] {
   riders.filter(rider => rider.crowd.direction == direction)
@@ -114,8 +129,8 @@ pub fn Day.play_minute(edit self, timetable: Timetable) {
     @trips[i].departure == next_car and @trips[i].departure.minute == old @minute
   }
 
-  // What has happened stays as it was, and at most one car leaves.
-  claim @walkers.starts_with(old @walkers) and @trips.starts_with(old @trips)
+  // One minute passes, in which at most one car leaves.
+  claim @follows(old self) and @minute == old @minute + 1
   claim @trips.size <= (old @trips).size + 1
 
   // Newcomers join the back of their queue, the willing keep their order, and the car takes its
@@ -131,6 +146,9 @@ pub fn Day.play_minute(edit self, timetable: Timetable) {
     takes_all_it_can(@trip_since(old self), @rig, level, top, foot)
   }
 
+  // Only what won't fit in the reservoir is spilled.
+  claim @water.spilled == old @water.spilled + old @water.level + (old self).trickle() - level
+
   now = @minute
   next = timetable.next_departure(now)
   @tick()
@@ -141,8 +159,28 @@ pub fn Day.play_minute(edit self, timetable: Timetable) {
 
 // The same day, played on until closing time.
 pub fn Day.played_out(take self, timetable: Timetable) -> Day {
+  claim terminates
+  claim result.follows(self) and result.minute == max(@minute, closing_minute)
+
+  // Nobody is left on a platform overnight: each rider has crossed the hill, just once.
+  claim if not @is_over() {
+    every rider: Rider {
+      crossings(rider, result.trips, result.walkers) == @arrivals.count_of(rider)
+    }
+  }
+
+  spec start = self
   var day = self
-  while not day.is_over() { day.play_minute(timetable) }
+  while not day.is_over() {
+    invariant day.follows(start) and start.minute <= day.minute <= max(start.minute, closing_minute)
+    invariant if day.is_over() and not start.is_over() {
+      day.top.is_empty() and day.foot.is_empty()
+    }
+
+    day.play_minute(timetable)
+  }
+
+  prove day.arrived == day.arrivals.size
   day
 }
 
@@ -226,4 +264,8 @@ fn Day.note_holdup(edit self, car: Departure, riders: Int, short_of: Shortage) {
 }
 
 // Fares taken, less fares paid out and the cost of running the cars, in cents.
-pub fn Day.profit(self) -> Int { @trips.sum(trip => trip.fares() - trip_cost) }
+pub fn Day.profit(self) -> Int {
+  claim result == @trips.sum(trip => trip.fares()) - @trips.size * trip_cost
+
+  @trips.sum(trip => trip.fares() - trip_cost)
+}
