@@ -38,8 +38,19 @@ pub fn Game.weather(self) -> Weather { weather_on(@day_number) }
 
 pub fn Game.town(self) -> Town { Town { habits: @habits, built: @built, weather: @weather() } }
 
+// Whether a day is run with this morning's cars, reservoir and spring.
+fn Game.is_today(self, day: Day) -> Bool {
+  day.rig == works.rig(@built)
+    and day.water.capacity == works.reservoir_capacity(@built)
+    and day.spring == weather_on(@day_number).spring
+}
+
 // Today, before anyone has come.
 pub fn Game.dawn(self) -> Day {
+  claim @is_today(result) and result.minute == 0
+  claim result.water.level == min(@water, result.water.capacity)
+  claim result.arrivals == @town().arrivals()
+
   reservoir = Reservoir(works.reservoir_capacity(@built), @water)
   Day(works.rig(@built), reservoir, @weather().spring, @town().arrivals())
 }
@@ -59,6 +70,7 @@ pub fn Game.build(edit self, work: Work) -> Bool {
   }
 
   claim if not result { identical(self, old self) }
+  claim identical(self, Game { ..old self, built: @built, cash: @cash })
 
   // Building never runs up a debt, and nothing is paid for twice.
   claim @cash >= 0 or @cash == old @cash
@@ -72,10 +84,17 @@ pub fn Game.build(edit self, work: Work) -> Bool {
 
 // Closes the books on today, lets the night pass, and returns the goals that were newly met.
 pub fn Game.end_day(edit self, day: Day) -> List<Goal> {
-  require day.is_over()
+  require day.is_over() and @is_today(day)
   claim @cash == old @cash + day.profit() + result.sum(goal => goal.grant())
   claim every goal in result { not (old @goals_met).has(goal) }
   claim @goals_met == old @goals_met + result
+
+  // The day's own spring runs on for eight hours, and what would pass the brim is lost for good.
+  claim @water == min(day.water.level + 8 * day.spring, day.water.capacity)
+  claim day.water.level <= @water <= works.reservoir_capacity(@built)
+
+  claim @day_number == old @day_number + 1
+  claim @built == old @built and @timetable == old @timetable
 
   report = Report(day)
   figures = report.whole_day

@@ -25,6 +25,22 @@ test "the spring runs all night, up to the brim" {
   expect game.dawn().water.level == 450
 }
 
+test "the night's spring is that of the day that has ended" {
+  (day_number, hourly) = each((3, 15), (4, 30), (5, 15), (6, 8))
+  var game = Game { day_number, water: 0, built: [:cistern, :basin, :mill_pond] }
+  set_all_day(edit game, 0, 0, 0)
+  _ = play_day(edit game)
+  expect game.dawn().water.level == 24 * hourly
+}
+
+test "a larger reservoir doesn't get back what spilled in the night" {
+  var game = Game()
+  set_all_day(edit game, 0, 0, 0)
+  _ = play_day(edit game)
+  expect game.build(:cistern)
+  expect (game.dawn().water.level, game.dawn().water.capacity) == (80, 200)
+}
+
 test "a goal's grant is paid once" {
   var game = Game()
   set_all_day(edit game, -25, 40, 4)
