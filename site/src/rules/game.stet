@@ -58,6 +58,11 @@ pub fn Game.dawn(self) -> Day {
 pub type Offer = built | needs(Work) | too_dear | open
 
 pub fn Game.offer(self, work: Work) -> Offer {
+  claim (result == :open)
+    == (not @built.has(work)
+      and @cash >= work.dollars * 100
+      and (work.follows() is none or work.follows() is some(earlier) and @built.has(earlier)))
+
   if @built.has(work) { return :built }
   if work.follows() is some(earlier) and not @built.has(earlier) { return :needs(earlier) }
   if @cash < work.price() { :too_dear } else { :open }
@@ -86,8 +91,15 @@ pub fn Game.build(edit self, work: Work) -> Bool {
 pub fn Game.end_day(edit self, day: Day) -> List<Goal> {
   require day.is_over() and @is_today(day)
   claim @cash == old @cash + day.profit() + result.sum(goal => goal.grant())
-  claim every goal in result { not (old @goals_met).has(goal) }
   claim @goals_met == old @goals_met + result
+
+  // A goal is paid for just once, on the first night that it's met.
+  claim every goal: Goal {
+    spec is_due = goal.is_met_by(Report(day).whole_day) and not (old @goals_met).has(goal)
+    result.count_of(goal) == Int(is_due)
+  }
+
+  claim every goal in result { not (old @goals_met).has(goal) }
 
   // The day's own spring runs on for eight hours, and what would pass the brim is lost for good.
   claim @water == min(day.water.level + 8 * day.spring, day.water.capacity)

@@ -72,7 +72,7 @@ test "a game reads back as it was saved" {
 }
 
 // This guards the tuning: a change to a price or a crowd mustn't put the end out of reach.
-test "one good timetable meets the whole charter within a month" {
+test "one good timetable meets the whole charter within a month, and the books add up" {
   down_fares = [15, 15, 10, 10, 5, 0, 0, -10, -10, -10, -10, -15, 0, -10, -10, -5]
   up_fares = [65, 45, 50, 45, 40, 40, 40, 45, 45, 45, 45, 40, 55, 55, 55, 55]
   shopping_list: List<Work> = [
@@ -94,4 +94,8 @@ test "one good timetable meets the whole charter within a month" {
   }
 
   expect Goal.all.filter(goal => not game.goals_met.has(goal)) == []
+
+  // The six grants come to $485, and the thirteen works to $1,535.
+  expect game.goals_met.size == 6 and game.built.size == 13
+  expect game.cash == 2500 + game.history.sum(day => day.profit) + 48_500 - 153_500
 }
