@@ -33,6 +33,7 @@ These are only tested: that a car which is due is in fact loaded, who comes and 
 - A cart takes one place and pays one fare, as a person does.
 - If water is short, the last in line at the harbor are left. They wait for the next car if it's still within their limit. A car with nobody to carry either way doesn't run.
 - Each hour's last car leaves at five to. A rider pays the fare of the hour in which their car leaves, and counts in the hour in which they board or give up.
+- A trip takes five minutes. If a change of timetable makes a car due before the last is in, that car doesn't run, and riders are offered the one after.
 - A trip costs 30¢ to run. Cash can go below zero, which only stops you from building.
 - *Balance* is the share of the lifting, margins included, that wasn't done by water, after taking off the water that was brought back.
 - Nothing is random. The weather repeats every nine days.

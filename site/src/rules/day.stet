@@ -1,7 +1,7 @@
 // One day on the railway, a minute at a time.
 import ./reservoir { Reservoir }
 import ./riders { Rider, Walker, are_in_order, take_the_stairs }
-import ./timetable { Departure, Direction, Timetable, closing_minute }
+import ./timetable { Departure, Direction, Timetable, closing_minute, trip_minutes }
 import ./trips { Rig, Trip, load, takes_all_it_can }
 
 // Wages and wear, in cents.
@@ -34,6 +34,11 @@ pub type Day {
   claim every trip in @trips { fits(trip, @rig) }
   // The spring gives its hourly due, as each whole bucket fills.
   claim @water.from_spring == @minute * @spring / 60
+  // No trip starts until the one before it is in.
+  claim every i in 1..@trips.size {
+    @trips[i - 1].departure.minute + trip_minutes <= @trips[i].departure.minute
+  }
+  claim every trip in @trips { 0 <= trip.departure.minute < @minute }
   // All the water that the trips used or brought back went through the reservoir.
   claim @water.poured == @trips.sum(trip => trip.poured)
   claim @water.returned == @trips.sum(trip => trip.returned)
@@ -111,7 +116,7 @@ spec fn are_left_by(trip: Trip?, top: [Rider], foot: [Rider], day: Day) -> Bool 
 
 pub fn Day.play_minute(edit self, timetable: Timetable) {
   // Nobody stays in a queue once the next car has stopped being worth it.
-  spec next_car = timetable.next_departure(old @minute)
+  spec next_car = timetable.next_departure((old self).cars_ready_at())
   claim every rider in @top {
     next_car is some(car) and rider.will_ride(car.down_fare, car.minute)
   }
@@ -129,6 +134,9 @@ pub fn Day.play_minute(edit self, timetable: Timetable) {
     @trips[i].departure == next_car and @trips[i].departure.minute == old @minute
   }
 
+  // The day's last minute leaves nobody waiting.
+  claim if @is_over() { @top.is_empty() and @foot.is_empty() }
+
   // One minute passes, in which at most one car leaves.
   claim @follows(old self) and @minute == old @minute + 1
   claim @trips.size <= (old @trips).size + 1
@@ -140,9 +148,10 @@ pub fn Day.play_minute(edit self, timetable: Timetable) {
   spec foot = willing(old @foot + going(:up, newcomers), next_car)
   claim are_left_by(@trip_since(old self), top, foot, self)
 
-  // A car that's due is loaded, with all the water that there is by then.
+  // A car that's due is loaded, with all the water that there is by then, unless it's still on the
+  // hill. `one_timetable_misses_no_car` shows that only a change of timetable can bring that about.
   spec level = min(old @water.level + (old self).trickle(), old @water.capacity)
-  claim if timetable.has_car_at(old @minute) {
+  claim if timetable.has_car_at(old @minute) and (old self).cars_ready_at() == old @minute {
     takes_all_it_can(@trip_since(old self), @rig, level, top, foot)
   }
 
@@ -150,7 +159,7 @@ pub fn Day.play_minute(edit self, timetable: Timetable) {
   claim @water.spilled == old @water.spilled + old @water.level + (old self).trickle() - level
 
   now = @minute
-  next = timetable.next_departure(now)
+  next = timetable.next_departure(@cars_ready_at())
   @tick()
   @offer(next, now)
   if next is some(car) and car.minute == now { @dispatch(car) }
@@ -182,6 +191,23 @@ pub fn Day.played_out(take self, timetable: Timetable) -> Day {
 
   prove day.arrived == day.arrivals.size
   day
+}
+
+// The first minute from now on at which both cars are at their platforms.
+fn Day.cars_ready_at(self) -> Size {
+  claim result >= @minute
+  claim result == @minute
+    or @trips.last() is some(trip) and result == trip.departure.minute + trip_minutes
+  claim if @trips.last() is some(trip) { result >= trip.departure.minute + trip_minutes }
+
+  trip = @trips.last() else return @minute
+  max(@minute, trip.departure.minute + trip_minutes)
+}
+
+// If the latest trip was one of this timetable's, waiting for it to come in passes over no car.
+pub proof fn one_timetable_misses_no_car(day: Day, timetable: Timetable) {
+  require if day.trips.last() is some(trip) { timetable.has_car_at(trip.departure.minute) }
+  claim every minute in day.minute..day.cars_ready_at() { not timetable.has_car_at(minute) }
 }
 
 // The whole buckets that the spring gives in this minute.
@@ -236,6 +262,11 @@ fn Day.offer(edit self, next: Departure?, now: Int) {
 fn Day.dispatch(edit self, car: Departure) {
   proved require every rider in @top { rider.will_wait_for(car) }
   proved require every rider in @foot { rider.will_wait_for(car) }
+  proved require 0 <= car.minute < @minute
+  proved require if @trips.last() is some(trip) {
+    trip.departure.minute + trip_minutes <= car.minute
+  }
+
   claim takes_all_it_can(@trip_since(old self), @rig, old @water.level, old @top, old @foot)
   claim are_left_by(@trip_since(old self), old @top, old @foot, self)
   claim if @trip_since(old self) is some(made) {

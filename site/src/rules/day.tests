@@ -49,6 +49,22 @@ test "raising a fare sends those who are already waiting to the stairs" {
   expect day.foot.is_empty() and day.walkers.size == 1
 }
 
+// The 06:07 is on the hill until 06:12. Four trips an hour would start with the 06:10.
+test "a change of timetable doesn't send off cars that are still on the hill" {
+  var day = small_day(50, 0, [rider(:fish, 0, 99), rider(:fish, 8, 17), rider(:fish, 8, 16)])
+  for _ in 0..8 { day.play_minute(all_day(0, 0, 5)) }
+  day = day.played_out(all_day(0, 0, 4))
+  expect day.trips.map(trip => (trip.departure.minute, trip.up.size)) == [(7, 1), (25, 1)]
+  expect day.walkers.map(walker => (walker.rider.limit, walker.left)) == [(16, 8)]
+}
+
+// The 06:10 is in at 06:15, which is when the second car of six an hour is due.
+test "cars may leave in the very minute that they're in" {
+  var day = small_day(50, 0, [rider(:fish, 0, 99), rider(:fish, 11, 99)])
+  for _ in 0..11 { day.play_minute(all_day(0, 0, 4)) }
+  expect day.played_out(all_day(0, 0, 6)).trips.map(trip => trip.departure.minute) == [10, 15]
+}
+
 test "empty cars don't run, and the spring gives its hourly due" {
   day = small_day(0, 5, []).played_out(all_day(0, 0, 6))
   expect day.trips.is_empty() and day.holdups.is_empty() and day.water.level == 80
