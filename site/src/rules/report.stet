@@ -3,6 +3,7 @@ import ./balance { bucket_kg }
 import ./crowds { Crowd }
 import ./day { Day, Shortage, trip_cost }
 import ./timetable { Direction, Hour, hour_count }
+import ./trips { Trip }
 
 pub data Flow { rode: Size = 0, rode_kg: Int = 0, walked: Size = 0, walked_kg: Int = 0 }
 
@@ -15,11 +16,18 @@ pub data Tally {
   returned: Int = 0,
   fares: Int = 0,
   shortages: List<Shortage> = [],
-}
+} where flows.size == Crowd.all.size
 
 pub data Report { whole_day: Tally, hours: List<Tally> }
 
 pub fn Report.new(day: Day) -> Report {
+  // The day's books agree with the till, the reservoir and the stairs.
+  claim result.whole_day.profit() == day.profit()
+  claim result.whole_day.poured == day.water.poured
+    and result.whole_day.returned == day.water.returned
+  claim result.whole_day.rode() == day.trips.sum(trip => trip.down.size + trip.up.size)
+  claim result.whole_day.walked() == day.walkers.size
+
   Report {
     whole_day: tally(day, _ => true),
     hours: List.filled_by(hour_count, hour => tally(day, minute => minute / 60 == hour)),
@@ -28,16 +36,34 @@ pub fn Report.new(day: Day) -> Report {
 
 pub fn Report.rode(self, crowd: Crowd, hour: Hour) -> Size { @hours[hour].of(crowd).rode }
 
+spec fn adds_up(sum: Tally, trips: [Trip]) -> Bool {
+  sum.trips == trips.size
+    and sum.fares == trips.sum(trip => trip.fares())
+    and sum.poured == trips.sum(trip => trip.poured)
+    and sum.returned == trips.sum(trip => trip.returned)
+    and sum.flows.sum(flow => flow.rode) == trips.sum(trip => trip.down.size + trip.up.size)
+}
+
 fn tally(day: Day, includes: fn(Int) -> Bool) -> Tally {
+  spec trips = day.trips.filter(trip => includes(trip.departure.minute))
+  claim adds_up(result, trips)
+  claim result.flows.sum(flow => flow.walked) == day.walkers.count(walker => includes(walker.left))
+
   var sum = Tally {}
-  for trip in day.trips {
+  for at, trip in day.trips {
+    invariant adds_up(sum, day.trips[..at].filter(done => includes(done.departure.minute)))
+    invariant sum.flows.sum(flow => flow.walked) == 0
+
     if not includes(trip.departure.minute) { continue }
     sum.trips += 1
     sum.margins_kg += trip.margin_kg
     sum.poured += trip.poured
     sum.returned += trip.returned
     sum.fares += trip.fares()
-    for rider in trip.down + trip.up {
+    spec rode_before = sum.flows.sum(flow => flow.rode)
+    for counted, rider in trip.down + trip.up {
+      invariant sum.flows.sum(flow => flow.rode) == rode_before + counted
+
       edit flow = sum.flows[Int(rider.crowd)]
       flow.rode += 1
       flow.rode_kg += rider.kg
