@@ -25,11 +25,39 @@ pub fn Habits.regulars(self, crowd: Crowd, hour: Hour) -> Size {
 
 pub fn Habits.total_regulars(self) -> Int { @strengths.sum(strength => strength / 10) }
 
+spec fn is_unused(crowd: Crowd, hour: Hour, rode: fn(Crowd, Hour) -> Size) -> Bool {
+  every near in 0..hour_count { (near - hour).abs() > 1 or rode(crowd, near) == 0 }
+}
+
+// Whether no unused habit has grown, of those that have been worked out so far.
+spec fn only_fade(before: [Strength], after: [Strength], rode: fn(Crowd, Hour) -> Size) -> Bool {
+  every crowd: Crowd {
+    every hour in 0..hour_count {
+      at = Int(crowd) * hour_count + hour
+      if at < min(before.size, after.size) and is_unused(crowd, hour, rode) {
+        after[at] <= before[at]
+      }
+    }
+  }
+}
+
 // The habits on the morning after a day on which `rode` of each crowd rode in each hour.
 pub fn Habits.overnight(self, rode: fn(Crowd, Hour) -> Size) -> Habits {
+  // A crowd's habit grows only by its own rides, in that hour or the ones next to it.
+  claim every crowd: Crowd {
+    every hour in 0..hour_count {
+      if is_unused(crowd, hour, rode) { result.regulars(crowd, hour) <= @regulars(crowd, hour) }
+    }
+  }
+
   var strengths = List<Strength>()
-  for crowd in Crowd.all {
+  for done, crowd in Crowd.all {
+    invariant strengths.size == done * hour_count and only_fade(@strengths, strengths, rode)
+
     for hour in 0..hour_count {
+      invariant strengths.size == done * hour_count + hour
+        and only_fade(@strengths, strengths, rode)
+
       before = if hour > 0 { rode(crowd, hour - 1) } else { 0 }
       after = if hour + 1 < hour_count { rode(crowd, hour + 1) } else { 0 }
       strengths.push(grown(@strengths[slot(crowd, hour)], rode(crowd, hour), before + after))

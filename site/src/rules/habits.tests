@@ -16,6 +16,17 @@ test "a habit levels off, and dies out once nobody rides" {
   expect habits == Habits()
 }
 
+test "the first and last hours have only one neighbor each" {
+  habits = Habits().overnight((_, _) => 31)
+  expect [0, 1, 14, 15].map(hour => habits.strengths[slot(:stone, hour)]) == [62, 72, 72, 62]
+}
+
+test "however many ride, a habit stops short of 200 regulars" {
+  var habits = Habits()
+  for _ in 0..30 { habits = habits.overnight((_, _) => 100_000) }
+  expect habits.regulars(:bread, 2) == 199
+}
+
 test "the last hour's habit doesn't leak into another crowd's morning" {
   habits = Habits().overnight((crowd, hour) => if crowd == :bread and hour == 15 { 60 } else { 0 })
   expect habits.total_regulars() == 12 and habits.regulars(:dockers, 0) == 0

@@ -14,4 +14,5 @@ pub type DayNumber = Int where 1 <= it <= 1_000_000
 
 pub fn weather_on(day: DayNumber) -> Weather { pattern[(day - 1) % pattern.size] }
 
+expect (weather_on(6), weather_on(9), weather_on(10)) == (:heat, :heat, :fair)
 expect weather_on(1) == :fair and weather_on(4) == :rain and weather_on(13) == :rain
