@@ -13,6 +13,9 @@ import ./desk/weighbridge { Weighbridge }
 import ./scene/scene { Scene }
 import ./session
 
+// A railway is never thrown away without the player's yes.
+claim before session.start_over() { dialog.confirm returned true }
+
 var shows_help = false
 var listener = shortcuts.Listener()
 

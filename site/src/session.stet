@@ -50,6 +50,17 @@ pub live cash = @current.cash + @today.profit()
 pub live rehearsal = (@replanned else @dawn).played_out(@current.timetable)
 pub live forecast = Report(@rehearsal)
 
+// The day has been played up to the clock, and no further.
+tested claim if @running is some(day) {
+  day.minute == min(@clock.floor().to_int_clamped() + 1, closing_minute)
+}
+
+// The forecast never disagrees with what has happened, and so in the end it has come true.
+tested claim @rehearsal.trips.starts_with(@today.trips)
+  and @rehearsal.walkers.starts_with(@today.walkers)
+
+tested claim if @evening is not none { @rehearsal == @today and not @is_playing }
+
 task keep_time {
   run while @is_playing
 

@@ -1,0 +1,84 @@
+import test_tabs { BrowserTab, css, open_tab, wait }
+import ./helpers { almanac, open_game, outlook, play_for, tap_key }
+
+with test_tabs
+
+fn bars(tab: BrowserTab, setting: Str) -> List<Text> { tab.texts(css(".{setting} .bar")) }
+
+// Plays on to closing time, and expects the evening's books to be what was forecast.
+fn expect_forecast_comes_true(tab: BrowserTab) {
+  promised = outlook(tab)
+  tab.click("Skip to evening")
+  books = tab.texts(css("dialog dd"))
+  expect [books[6], books[0], books[1], books[3]] == promised
+}
+
+test "an edit can be undone and redone later in its hour, and the forecast still comes true" {
+  is_redone = each(false, true)
+  tab = open_tab("/")
+  tap_key(tab, "Downhill fare at 06:00", "down", 1)
+  play_for(tab, 20)
+  tab.click("Undo")
+  if is_redone {
+    tab.click("Resume")
+    wait(5s)
+    tab.click("Pause")
+    tab.click("Redo")
+  }
+
+  expect bars(tab, "down_fare")[0] == if is_redone { "10" } else { "15" }
+  expect_forecast_comes_true(tab)
+}
+
+test "a change of trips doesn't send off a car before the last is in" {
+  tab = open_tab("/")
+  tap_key(tab, "Trips at 06:00", "up", 2)
+  play_for(tab, 8)
+  tap_key(tab, "Trips at 06:00", "down", 1)
+  tab.click("Resume")
+  wait(5s)
+  tab.click("Pause")
+  tab.click("Ledger")
+  expect tab.texts(css(".trips-run td")).filter(cell => cell.has(':')) == ["06:25", "06:07"]
+  expect_forecast_comes_true(tab)
+}
+
+test "the keys don't close the books again while they're being read" {
+  tab = open_tab("/")
+  tab.click("Skip to evening")
+  for key in ["p", "e"] { tab.press(key) }
+  wait(1s)
+  expect tab.texts(css("dialog h2")) == ["Day 1 is done"]
+  tab.click("Next morning")
+  expect almanac(tab) == ["Day 2", "Fair", "06:00", "$38.65"]
+}
+
+test "another tab's edit stops the day, and can't be erased by this tab's Undo" {
+  (first, second) = (open_tab("/"), open_tab("/"))
+  first.press_in("Trips at 07:00", "up")
+  first.set_frame_rate(4)
+  first.click("Open the line")
+  wait(2s)
+  expect not first.is_disabled("Undo")
+  second.press_in("Trips at 08:00", "down")
+  wait(2s)
+  expect almanac(first)[2] == "06:00" and first.is_visible("Open the line")
+  expect first.is_disabled("Undo") and bars(first, "trips")[..3] == ["3", "4", "2"]
+}
+
+test "a tab that missed another's purchase doesn't pay for it again" {
+  tab = open_game(`{"cash": 6000}`)
+  tab.click("Build")
+  tab.store(:local, "railway", `{"cash": 3500, "built": ["cistern"]}`, is_heard: false)
+  tab.click("Build Stone cistern for $25")
+  expect almanac(tab)[3] == "$35.00" and not tab.is_visible("Stone cistern built.")
+}
+
+test "a tab that missed another's save drops its day when the timetable is edited" {
+  tab = open_tab("/")
+  play_for(tab, 20)
+  tab.store(:local, "railway", `{"day_number": 4, "cash": 900}`, is_heard: false)
+  tab.press_in("Trips at 21:00", "up")
+  expect almanac(tab) == ["Day 4", "Rain", "06:00", "$9.00"]
+  expect_forecast_comes_true(tab)
+}
