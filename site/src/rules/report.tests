@@ -36,6 +36,18 @@ test "each hour has its own" {
   expect report.hours[0].shortages.is_empty() and report.hours[1].shortages == [:places]
 }
 
+test "balance is rounded down, and a day that lifts nobody has none" {
+  var day = Tally { margins_kg: 120, poured: 1 }
+  day.flows[Int(Crowd.stone)].rode_kg = 5000
+  expect day.balance() == 0
+  day.flows[Int(Crowd.fish)].rode_kg = 79
+
+  // One bucket in 199 kg leaves 89.95%, which mustn't meet a goal of 90.
+  expect day.balance() == 89
+  day.flows[Int(Crowd.fish)].rode_kg = 80
+  expect day.balance() == 90
+}
+
 test "balance is the share of the lifting that took no water from the spring" {
   report = sample()
   expect report.whole_day.balance() == 76  // Of 510 kg with the margins, six buckets lifted 120.
