@@ -17,8 +17,8 @@ test "a habit levels off, and dies out once nobody rides" {
 }
 
 test "the first and last hours have only one neighbor each" {
-  habits = Habits().overnight((_, _) => 31)
-  expect [0, 1, 14, 15].map(hour => habits.strengths[slot(:stone, hour)]) == [62, 72, 72, 62]
+  habits = Habits().overnight((_, hour) => if hour is 0 | 15 { 30 } else { 32 })
+  expect [0, 1, 14, 15].map(hour => habits.strengths[slot(:stone, hour)]) == [60, 74, 74, 60]
 }
 
 test "however many ride, a habit stops short of 200 regulars" {
