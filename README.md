@@ -17,16 +17,42 @@ It's written in Stet, whose pages are experimental. It has been tried only in Ch
 
 ## The rules that it keeps
 
-These are proved, for every timetable and every crowd:
+### Proved
 
-- A trip starts only when the descending car outweighs the rising one by the railway's margin, water included.
-- The operator adds the fewest whole buckets that achieve this.
-- People take the stairs when the next car's fare and their wait exceed their limit, and only then. Nobody is carried, or stays in a queue, beyond their limit. A minute's wait counts as a cent, and once no car is left to come, everyone walks.
-- When a car is loaded, riders board in turn, and nobody is left who had a place and could have been lifted. No car, tank or reservoir is overfilled.
-- Within a day, every bucket is accounted for, and the number who have come equals the number who are waiting, have ridden or have walked.
-- Building never runs up a debt, and nothing is paid for twice. At night, cash changes by just the day's profit and the grants for goals that hadn't been met before.
+These hold for every timetable and every crowd, even if the timetable changes during the day.
 
-These are only tested: that a car which is due is in fact loaded, who comes and when, what each work does, how habits grow, the water that's carried overnight, the sums for weight, profit and balance, whether a goal is met, that the forecast comes true, that the game can be won, and all that the page draws and saves. The page tests' figures for day 1 came from a separate model of the rules, which isn't kept here.
+- **Trips.** A trip starts only when the descending car outweighs the rising one by the railway's margin, water included. The operator adds the fewest whole buckets that achieve this. No car runs empty both ways, and no trip starts until the last is in.
+- **The stairs.** People take the stairs when the next car's fare and their wait exceed their limit, and only then. Nobody is carried, or stays in a queue, beyond their limit. A minute's wait counts as a cent, and once no car is left to come, everyone walks.
+- **The timetable.** The next car is the timetable's earliest once the cars are in, at its own hour's fares. Waiting for them to come in misses a car only if the timetable has changed since they left. An edit changes one setting of one hour.
+- **Loading.** A car that's due, and isn't still on the hill, is loaded. Riders board in turn, and nobody is left who had a place and could have been lifted in their turn. The return tank takes all that it can. No car, tank or reservoir is overfilled.
+- **Riders.** Each joins their own direction's queue at their own minute. From then on that very rider is waiting, or has ridden once, or has walked once. Nobody is waiting at closing time.
+- **Water.** Every bucket is accounted for. The spring gives its hourly due, and only what won't fit is spilled. The day's spring runs on for the eight hours of the night, up to the brim of that day's reservoir, and the next day opens with that water.
+- **Money.** A day's profit is its riders' fares, less the cost of its trips. A work can be built just when it's new, affordable and next in its line, so building never runs up a debt and nothing is paid for twice. At night, cash changes by just the day's profit and one grant for each goal that's met for the first time.
+- **The books.** The whole day's report has the true profit, water, and numbers who rode and walked.
+- **Habits.** A crowd's regulars in an hour don't grow unless the report shows it riding in that hour or the next on either side.
+- **Starting over.** The page calls `start_over` only after a yes in a confirmation dialog.
+
+### Where the proofs stop
+
+- They're about calls that return, and don't rule out a panic. The last one also trusts Stet's model of a page.
+- They take the game's numbers and tables as given: a bucket's weight, a trip's length and cost, the prices and grants, the weather, what each work does and which must come first, and who comes with what weight and limit.
+- They take the verdict on whether a goal is met as given too.
+- Apart from starting over, they end at site/src/rules/. That the page gives the rules the right day and timetable is only tested.
+- They don't cover a save that was edited by hand, which may list a goal or a work twice.
+
+### Checked as it runs
+
+Each night checks that the day is over, and was run with that morning's cars, reservoir and spring. If not, it panics and saves nothing.
+
+### Only tested
+
+- All that the proofs take as given, with each goal tried at its target and one short of it.
+- The figures for each hour and each crowd, the shortages, and the reservoir's level through the day. These are compared with a plain model of a day, in site/src/rules/model.tests.
+- How fast habits grow and fade, the sum for balance, the ledger of past days, and that the game can be won.
+- That the forecast comes true, and the day keeps step with the clock. Both are checked after every event of every page test.
+- That a past hour can't be changed, that nothing is built once the line has opened, Undo, two tabs at once, and all that the page draws and saves.
+
+The page tests' figures for day 1 were first worked out by a separate program, which isn't kept here.
 
 ## What the brief left open
 
