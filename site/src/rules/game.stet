@@ -2,6 +2,7 @@
 import fields
 import json { Json }
 import ./charter { Goal }
+import ./crowds { Crowd }
 import ./day { Day }
 import ./habits { Habits }
 import ./report { Report }
@@ -104,6 +105,20 @@ pub fn Game.end_day(edit self, day: Day) -> List<Goal> {
   // The day's own spring runs on for eight hours, and what would pass the brim is lost for good.
   claim @water == min(day.water.level + 8 * day.spring, day.water.capacity)
   claim day.water.level <= @water <= works.reservoir_capacity(@built)
+
+  // Habits grow only from today's rides.
+  spec books = Report(day)
+  claim every crowd: Crowd {
+    every hour in 0..hour_count {
+      spec is_unused = every near in 0..hour_count {
+        (near - hour).abs() > 1 or books.rode(crowd, near) == 0
+      }
+
+      if is_unused {
+        @habits.regulars(crowd, hour) <= (old @habits).regulars(crowd, hour)
+      }
+    }
+  }
 
   claim @day_number == old @day_number + 1
   claim @built == old @built and @timetable == old @timetable
