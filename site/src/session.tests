@@ -1,5 +1,7 @@
+import json
 import test_tabs { BrowserTab, css, open_tab, wait }
 import ./helpers { almanac, open_game, outlook, play_for, tap_key }
+import ./rules/timetable { Service }
 
 with test_tabs
 
@@ -81,4 +83,13 @@ test "a tab that missed another's save drops its day when the timetable is edite
   tab.press_in("Trips at 21:00", "up")
   expect almanac(tab) == ["Day 4", "Rain", "06:00", "$9.00"]
   expect_forecast_comes_true(tab)
+}
+
+test "a tab that missed another's timetable doesn't write its own over it" {
+  tab = open_tab("/")
+  theirs = Timetable { hours: List.filled(16, Service { down_fare: -10, up_fare: 50, trips: 6 }) }
+  tab.store(:local, "railway", "\{\"timetable\": {json.encode(theirs)}}", is_heard: false)
+  tab.press_in("Trips at 21:00", "up")
+  tab.reload()
+  expect bars(tab, "up_fare") == List.filled(16, "50")
 }
