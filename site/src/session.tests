@@ -1,4 +1,5 @@
 import json
+import random
 import test_tabs { BrowserTab, css, open_tab, wait }
 import ./helpers { almanac, open_game, outlook, play_for, tap_key }
 import ./rules/timetable { Service }
@@ -92,4 +93,43 @@ test "a tab that missed another's timetable doesn't write its own over it" {
   tab.press_in("Trips at 21:00", "up")
   tab.reload()
   expect bars(tab, "up_fare") == List.filled(16, "50")
+}
+
+// Every control that saves, but for starting over.
+const saving_controls: List<Text> = [
+  "Trips: more",
+  "Undo",
+  "Redo",
+  "Skip to evening",
+  "Build Stone cistern for $25",
+]
+
+test "whatever a stale tab saves, all that the other tab did is kept" {
+  (control, seed) = (saving_controls[each(0..saving_controls.size)], each(0..3))
+  tab = open_tab("/")
+  tap_key(tab, "Uphill fare at 12:00", "up", 2)
+  tab.click("Undo")
+  if control.starts_with("Build") { tab.click("Build") }
+
+  // The other tab has redrawn the timetable, and may have played on.
+  var dice = random.new(seed), theirs = Game()
+  for hour in 0..16 {
+    for setting in Setting.all {
+      theirs.timetable.set(setting, hour, dice.below(7) * setting.step)
+    }
+  }
+
+  for _ in 0..seed {
+    _ = theirs.end_day(theirs.dawn().played_out(theirs.timetable))
+  }
+
+  tab.store(:local, "railway", json.encode(theirs), is_heard: false)
+  tab.click(control)
+
+  // A purchase is made in their game. The rest were meant for a timetable that's gone.
+  if control.starts_with("Build") { _ = theirs.build(:cistern) }
+  expect json.decode<Game>(tab.stored(:local, "railway") else "") == theirs
+  tab.click("Timetable")
+  expect bars(tab, "trips") == theirs.timetable.hours.map(hour => "{hour.trips}")
+  expect tab.is_disabled("Undo") and tab.is_disabled("Redo")
 }
