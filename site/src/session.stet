@@ -144,7 +144,10 @@ pub fn redo_edit() {
 
 fn adopt(plan: Timetable) {
   @replanned = @running
-  @saved.change(it => it.timetable = copy plan)
+
+  // If another tab has redrawn the timetable meanwhile, this tab takes that one and drops its edit.
+  seen = copy @current.timetable
+  @saved.change(it => if it.timetable == seen { it.timetable = copy plan })
 }
 
 // Works are built only before the line opens, so that a day is run with one set of cars.
