@@ -83,3 +83,29 @@ test "a drag that closing time interrupts doesn't go on drawing the next morning
   point(tab, 3, 0.0)
   expect down_fares(tab).starts_with("70 15 15 15 15")
 }
+
+test "an edit to the evening can still be undone after the hour has turned" {
+  tab = open_tab("/")
+  tab.press_in("Downhill fare at 06:00", "up")
+  tab.press_in("Downhill fare at 21:00", "up")
+  tab.press_in("Downhill fare at 06:00", "up")
+  play_for(tab, 60)
+  expect not tab.is_disabled("Undo")
+  tab.click("Undo")
+  expect down_fares(tab) == "25" + " 15".repeat(15) and tab.is_disabled("Undo")
+  tab.click("Redo")
+  expect down_fares(tab) == "25" + " 15".repeat(14) + " 20" and tab.is_disabled("Redo")
+}
+
+test "a drag that goes on after an Undo is a step of its own" {
+  tab = open_tab("/")
+  tab.press_in("Downhill fare at 06:00", "up")
+  point(tab, 8, 0.0)
+  tab.pointer_down()
+  tab.press("ctrl+z")
+  point(tab, 10, 0.0)
+  tab.pointer_up()
+  expect tab.is_disabled("Redo")
+  tab.click("Undo")
+  expect down_fares(tab) == "20" + " 15".repeat(15)
+}
