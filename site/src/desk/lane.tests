@@ -1,5 +1,6 @@
-import test_tabs { BrowserTab, css, open_tab }
-import ../helpers { outlook, play_for, tap_key }
+import random
+import test_tabs { BrowserTab, css, open_tab, wait }
+import ../helpers { almanac, outlook, play_for, tap_key }
 
 with test_tabs
 
@@ -108,4 +109,49 @@ test "a drag that goes on after an Undo is a step of its own" {
   expect tab.is_disabled("Redo")
   tab.click("Undo")
   expect down_fares(tab) == "20" + " 15".repeat(15)
+}
+
+// Presses a button until it's off, and expects each press to change something.
+fn press_to_the_end(tab: BrowserTab, button: Str) {
+  while not tab.is_disabled(button) {
+    before = down_fares(tab)
+    tab.click(button)
+    expect down_fares(tab) != before
+  }
+}
+
+test "however the day goes, Undo leads back to the morning's fares for the hours to come" {
+  set_time_limit(120s)
+  var dice = random.new(each(0..4)), hour = 0, past = List<Text>()
+  tab = open_tab("/")
+  tab.set_frame_rate(4)
+  tab.click("10×")
+  point(tab, 15, 0.0)
+  tab.pointer_down()
+  for _ in 0..14 {
+    match dice.below(7) {
+      0 => tab.press("ctrl+z")
+      1 => tab.press("ctrl+shift+z")
+      2 => {
+        tab.pointer_up()
+        tab.pointer_down()
+      }
+      3 => {
+        hour += 1
+        tab.press("p")
+        while almanac(tab)[2] < clock_time(hour * 60) { wait(250ms) }
+        tab.press("p")
+        past.push(tab.texts(css(".down_fare .bar"))[hour - 1])
+      }
+      else => point(tab, dice.below(6), dice.float())
+    }
+  }
+
+  tab.pointer_up()
+  press_to_the_end(tab, "Redo")
+  latest = down_fares(tab)
+  press_to_the_end(tab, "Undo")
+  expect tab.texts(css(".down_fare .bar")) == past + List.filled(16 - hour, "15")
+  press_to_the_end(tab, "Redo")
+  expect down_fares(tab) == latest
 }
