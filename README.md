@@ -23,7 +23,7 @@ These hold for every timetable and every crowd, even if the timetable changes du
 
 - **Trips.** A trip starts only when the descending car outweighs the rising one by the railway's margin, water included. The operator adds the fewest whole buckets that achieve this. No car runs empty both ways, and no trip starts until the last is in.
 - **The stairs.** People take the stairs when the next car's fare and their wait exceed their limit, and only then. Nobody is carried, or stays in a queue, beyond their limit. A minute's wait counts as a cent, and once no car is left to come, everyone walks.
-- **The timetable.** The next car is the timetable's earliest once the cars are in, at its own hour's fares. Waiting for them to come in misses a car only if the timetable has changed since they left. An edit changes one setting of one hour.
+- **The timetable.** The next car is the timetable's earliest once the cars are in, at its own hour's fares. Waiting for them to come in misses a car only if the timetable has changed since they left. An edit changes one setting of one hour, and Undo and Redo change no hour that they're told is past.
 - **Loading.** A car that's due, and isn't still on the hill, is loaded. Riders board in turn, and nobody is left who had a place and could have been lifted in their turn. The return tank takes all that it can. No car, tank or reservoir is overfilled.
 - **Riders.** Each joins their own direction's queue at their own minute. From then on that very rider is waiting, or has ridden once, or has walked once. Nobody is waiting at closing time.
 - **Water.** Every bucket is accounted for. The spring gives its hourly due, and only what won't fit is spilled. The day's spring runs on for the eight hours of the night, up to the brim of that day's reservoir, and the next day opens with that water.
@@ -37,7 +37,7 @@ These hold for every timetable and every crowd, even if the timetable changes du
 - They're about calls that return, and don't rule out a panic. The last one also trusts Stet's model of a page.
 - They take the game's numbers and tables as given: a bucket's weight, a trip's length and cost, the prices and grants, the weather, what each work does and which must come first, and who comes with what weight and limit.
 - They take the verdict on whether a goal is met as given too.
-- Apart from starting over, they end at site/src/rules/. That the page gives the rules the right day and timetable is only tested.
+- Apart from starting over, they end at site/src/rules/. That the page gives the rules the right day, hour and timetable is only tested.
 - They don't cover a save that was edited by hand, which may list a goal or a work twice.
 
 ### Checked as it runs
@@ -50,7 +50,7 @@ Each night checks that the day is over, and was run with that morning's cars, re
 - The figures for each hour and each crowd, the shortages, and the reservoir's level through the day. These are compared with a plain model of a day, in site/src/rules/model.tests.
 - How fast habits grow and fade, the sum for balance, the ledger of past days, and that the game can be won.
 - That the forecast comes true, and the day keeps step with the clock. Both are checked after every event of every page test.
-- That a past hour can't be changed, that nothing is built once the line has opened, Undo, two tabs at once, and all that the page draws and saves.
+- That a past hour can't be changed, that nothing is built once the line has opened, what Undo and Redo bring back, two tabs at once, and all that the page draws and saves.
 
 The page tests' figures for day 1 were first worked out by a separate program, which isn't kept here.
 
@@ -64,6 +64,8 @@ The page tests' figures for day 1 were first worked out by a separate program, w
 - *Balance* is the share of the lifting, margins included, that wasn't done by water, after taking off the water that was brought back.
 - Nothing is random. The weather repeats every nine days.
 - The game is saved in the browser as it stands each morning, with the latest timetable. A reload, or a change in another tab, takes a half-played day back to its morning. The ledger keeps 100 days.
+- A tab that has missed another's change to the timetable takes that one, and drops the edit that it was making.
+- Undo reaches back to the morning, for the hours that aren't over.
 
 ## The code
 

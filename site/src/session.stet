@@ -1,8 +1,8 @@
 // The game that's being played: what's saved, how far today has got, and the clock that drives it.
 import storage
-import extra/undo
 import ./rules/charter { Goal }
 import ./rules/day { Day }
+import ./rules/edits { Edits, Retraced }
 import ./rules/game { Game }
 import ./rules/report { Report }
 import ./rules/timetable { Hour, Setting, Timetable, closing_minute }
@@ -28,7 +28,7 @@ var running: Day? = none
 // Today as it stood when the timetable was last changed, if the line had opened by then. Rehearsing
 // from here gives the same answer as rehearsing from the present, and needn't be done each minute.
 var replanned: Day? = none
-var edits = undo.History<Timetable>.new()
+var edits = Edits()
 
 // In minutes since opening time. It runs smoothly, where the day moves a minute at a time.
 pub var clock = 0.0
@@ -42,8 +42,10 @@ live dawn = @current.dawn()
 pub live today: Day = @running else @dawn
 pub live has_opened = @running is not none
 pub live this_hour = @clock.floor().to_int_clamped() / 60
-pub live can_undo = @edits.can_undo()
-pub live can_redo = @edits.can_redo()
+live undone = @edits.retrace(:undo, @current.timetable, @this_hour)
+live redone = @edits.retrace(:redo, @current.timetable, @this_hour)
+pub live can_undo = @undone is not none
+pub live can_redo = @redone is not none
 pub live cash = @current.cash + @today.profit()
 
 // The whole of today, as it will go if the timetable stays as it is.
@@ -90,11 +92,7 @@ pub fn skip_to_evening() {
 fn advance_to(minute: F64) {
   plan = @current.timetable
   if @running is none { @running = @dawn }
-  hour = copy @this_hour
   @clock = min(minute, F64(closing_minute))
-
-  // An hour that's past can't be changed, even by Undo.
-  if @this_hour != hour { @edits.clear() }
   if edit @running is some(day) {
     while not day.is_over() and F64(day.minute) <= @clock { day.play_minute(plan) }
   }
@@ -115,7 +113,7 @@ fn close_for_the_night() {
 pub fn back_to_morning() {
   @running = none
   @replanned = none
-  @edits.clear()
+  @edits = Edits()
   @evening = none
   @is_playing = false
   @clock = 0.0
@@ -127,19 +125,18 @@ pub fn set(setting: Setting, hour: Hour, value: Int, is_continued: Bool = false)
   var plan = copy @current.timetable
   plan.set(setting, hour, value)
   if hour < @this_hour or plan == @current.timetable { return false }
-  if not is_continued { @edits.record(@current.timetable) }
+  @edits.note(@current.timetable, is_continued)
   adopt(plan)
   true
 }
 
-pub fn undo_edit() {
-  var plan = copy @current.timetable
-  if @edits.undo(edit plan) { adopt(plan) }
-}
+pub fn undo_edit() { retrace(copy @undone) }
+pub fn redo_edit() { retrace(copy @redone) }
 
-pub fn redo_edit() {
-  var plan = copy @current.timetable
-  if @edits.redo(edit plan) { adopt(plan) }
+fn retrace(step: Retraced?) {
+  found = step else return
+  @edits = found.edits
+  adopt(found.plan)
 }
 
 fn adopt(plan: Timetable) {
