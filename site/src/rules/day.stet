@@ -275,6 +275,11 @@ fn Day.dispatch(edit self, car: Departure) {
     @trips == old @trips
   }
 
+  // The reservoir is blamed just when a whole tankful would have carried more.
+  claim @holdups.starts_with(old @holdups)
+  claim @holdups[(old @holdups).size..].any(holdup => holdup.short_of == :water)
+    == not takes_all_it_can(@trip_since(old self), @rig, @rig.tank, old @top, old @foot)
+
   trip = load(@rig, @water, car, @top, @foot) else {
     @note_holdup(car, @top.size + @foot.size, :water)
     return

@@ -23,10 +23,9 @@ pub fn Edits.note(edit self, before: Timetable, is_continued: Bool) {
 pub fn Edits.retrace(self, way: Way, plan: Timetable, first_hour: Int) -> Retraced? {
   // The hours that are past stay as they were, and something else changes.
   claim if result is some(step) {
-    step.plan != plan
-      and every hour in 0..hour_count {
-        hour >= first_hour or step.plan.hours[hour] == plan.hours[hour]
-      }
+    step.plan != plan and every hour in 0..hour_count {
+      hour >= first_hour or step.plan.hours[hour] == plan.hours[hour]
+    }
   }
 
   var history = copy @history, wanted = copy plan
