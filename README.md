@@ -24,7 +24,7 @@ These hold for every timetable and every crowd, even if the timetable changes du
 - **Trips.** A trip starts only when the descending car outweighs the rising one by the railway's margin, water included. The operator adds the fewest whole buckets that achieve this. No car runs empty both ways, and no trip starts until the last is in.
 - **The stairs.** People take the stairs when the next car's fare and their wait exceed their limit, and only then. Nobody is carried, or stays in a queue, beyond their limit. A minute's wait counts as a cent, and once no car is left to come, everyone walks.
 - **The timetable.** The next car is the timetable's earliest once the cars are in, at its own hour's fares. Waiting for them to come in misses a car only if the timetable has changed since they left. An edit changes one setting of one hour, and Undo and Redo change no hour that they're told is past.
-- **Loading.** A car that's due, and isn't still on the hill, is loaded. Riders board in turn, and nobody is left who had a place and could have been lifted in their turn. The return tank takes all that it can. No car, tank or reservoir is overfilled.
+- **Loading.** A car that's due, and isn't still on the hill, is loaded. Riders board in turn, and nobody is left who had a place and could have been lifted in their turn. The return tank takes all that it can. No car, tank or reservoir is overfilled. A holdup is put down to the reservoir just when a whole tankful would have carried more.
 - **Riders.** Each joins their own direction's queue at their own minute. From then on that very rider is waiting, or has ridden once, or has walked once. Nobody is waiting at closing time.
 - **Water.** Every bucket is accounted for. The spring gives its hourly due, and only what won't fit is spilled. The day's spring runs on for the eight hours of the night, up to the brim of that day's reservoir, and the next day opens with that water.
 - **Money.** A day's profit is its riders' fares, less the cost of its trips. A work can be built just when it's new, affordable and next in its line, so building never runs up a debt and nothing is paid for twice. At night, cash changes by just the day's profit and one grant for each goal that's met for the first time.
@@ -47,7 +47,7 @@ Each night checks that the day is over, and was run with that morning's cars, re
 ### Only tested
 
 - All that the proofs take as given, with each goal tried at its target and one short of it.
-- The figures for each hour and each crowd, the shortages, and the reservoir's level through the day. These are compared with a plain model of a day, in site/src/rules/model.tests.
+- The figures for each hour and each crowd, the other shortages and the hours that they're shown in, and the reservoir's level through the day. These are compared with a plain model of a day, in site/src/rules/model.tests.
 - How fast habits grow and fade, the sum for balance, the ledger of past days, and that the game can be won.
 - That the forecast comes true, and the day keeps step with the clock. Both are checked after every event of every page test.
 - That a past hour can't be changed, that nothing is built once the line has opened, what Undo and Redo bring back, two tabs at once, and all that the page draws and saves.
@@ -57,7 +57,7 @@ The page tests' figures for day 1 were first worked out by a separate program, w
 ## What the brief left open
 
 - A cart takes one place and pays one fare, as a person does.
-- If water is short, the last in line at the harbor are left. They wait for the next car if it's still within their limit. A car with nobody to carry either way doesn't run.
+- If water is short, or the tank can't hold enough, the last in line at the harbor are left. They wait for the next car if it's still within their limit. A car with nobody to carry either way doesn't run.
 - Each hour's last car leaves at five to. A rider pays the fare of the hour in which their car leaves, and counts in the hour in which they board or give up.
 - A trip takes five minutes. If a change of timetable makes a car due before the last is in, that car doesn't run, and riders are offered the one after.
 - A trip costs 30¢ to run. Cash can go below zero, which only stops you from building.

@@ -15,6 +15,11 @@ pub fn advice(report: Report, first_hour: Int) -> Text {
       + "even below zero, and riders will do its work. Or charge more to go up."
   }
 
+  if first_short_of(:tank, report, first_hour) is some(hour) {
+    return "The tank is too small at {clock_time(hour * 60)}. Cut the downhill fare around then, "
+      + "so that riders add their weight, or run more trips with fewer to lift in each."
+  }
+
   if first_short_of(:places, report, first_hour) is some(hour) {
     return "The cars are full at {clock_time(hour * 60)}. Run more trips then, raise the fare, "
       + "or buy larger cars."
@@ -38,7 +43,7 @@ fn first_short_of(shortage: Shortage, report: Report, first_hour: Int) -> Int? {
   first_hour + (try report.hours[first_hour..].find_where(hour => hour.shortages.has(shortage)))
 }
 
-test "a lack of water comes before full cars, and those before walkers" {
+test "a lack of water comes first, then a small tank, full cars and walkers" {
   var report = Report { whole_day: Tally {}, hours: List.filled(hour_count, Tally {}) }
   report.hours[1].flows[Int(Crowd.fish)].walked = 2
   expect advice(report, 0).starts_with("Few take the stairs")
@@ -48,6 +53,8 @@ test "a lack of water comes before full cars, and those before walkers" {
   expect advice(report, 3).starts_with("Quarry stone: 4 take the stairs at 09:00.")
   report.hours[4].shortages = [:places]
   expect advice(report, 2).starts_with("The cars are full at 10:00.")
+  report.hours[6].shortages = [:tank]
+  expect advice(report, 2).starts_with("The tank is too small at 12:00.")
   report.hours[9].shortages = [:water]
   expect advice(report, 2).starts_with("The water runs short at 15:00.")
   expect advice(report, hour_count).starts_with("That was the last car.")

@@ -37,7 +37,7 @@ pub view Handbook(on.close) {
       <strong>"Weight moves the cars. "</strong>
       "A trip starts only when the car going down outweighs the one going up by the margin. The "
       "operator adds the fewest whole buckets that will do it, at {bucket_kg} kg each. If water is "
-      "short, the last in line at the harbor are left behind."
+      "short or the tank is full, the last in line at the harbor are left behind."
     </p>
     <p>
       <strong>"Fares buy weight. "</strong>

@@ -2,12 +2,13 @@
 import ./reservoir { Reservoir }
 import ./riders { Rider, Walker, are_in_order, take_the_stairs }
 import ./timetable { Departure, Direction, Timetable, closing_minute, trip_minutes }
-import ./trips { Rig, Trip, load, takes_all_it_can }
+import ./trips { Rig, Trip, has_tank_for_more, load, takes_all_it_can }
 
 // Wages and wear, in cents.
 pub const trip_cost = 30
 
-pub type Shortage = places | water
+// `water` is the reservoir's. If it's the `tank` that's too small, no reservoir would help.
+pub type Shortage = places | tank | water
 
 // Riders who were left on a platform when their car was due.
 pub data Holdup { minute: Int, riders: Int, short_of: Shortage }
@@ -280,8 +281,10 @@ fn Day.dispatch(edit self, car: Departure) {
   claim @holdups[(old @holdups).size..].any(holdup => holdup.short_of == :water)
     == not takes_all_it_can(@trip_since(old self), @rig, @rig.tank, old @top, old @foot)
 
-  trip = load(@rig, @water, car, @top, @foot) else {
-    @note_holdup(car, @top.size + @foot.size, :water)
+  loaded = load(@rig, @water, car, @top, @foot)
+  too_little: Shortage = if has_tank_for_more(loaded, @rig, @top, @foot) { :water } else { :tank }
+  trip = loaded else {
+    @note_holdup(car, @top.size + @foot.size, too_little)
     return
   }
 
@@ -290,7 +293,7 @@ fn Day.dispatch(edit self, car: Departure) {
   @foot.remove_range(0, trip.up.size)
   @trips.push(trip)
   @note_holdup(car, @top.size, :places)
-  @note_holdup(car, @foot.size, if trip.up.size == @rig.places { :places } else { :water })
+  @note_holdup(car, @foot.size, if trip.up.size == @rig.places { :places } else { too_little })
 }
 
 fn Day.note_holdup(edit self, car: Departure, riders: Int, short_of: Shortage) {

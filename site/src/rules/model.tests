@@ -2,7 +2,7 @@
 // so that a slip in either shows up as a difference.
 import random
 import ./crowds { Crowd }
-import ./day { Day, Holdup }
+import ./day { Day, Holdup, Shortage }
 import ./game { Game }
 import ./habits { Habits }
 import ./report { Flow, Report, Tally }
@@ -84,17 +84,22 @@ fn Model.send_car(edit self, now: Int, service: Service) {
   var up: List<Rider> = foot[..min(foot.size, @rig.places)]
 
   // The operator pours until the cars move. If the water runs out, the last in line steps off.
-  var poured = 0, can_move = true
+  var poured = 0, can_move = true, lacking = Shortage.water
   while can_move and weight(down) + poured * 20 < weight(up) + @rig.margin_kg {
     poured += 1
     if poured > @level or poured > @rig.tank {
+      would_fit = weight(down) + @rig.tank * 20 >= weight(up) + @rig.margin_kg
+      if down.size + up.size > 0 {
+        lacking = if would_fit { :water } else { :tank }
+      }
+
       poured = 0
       can_move = up.pop() is not none
     }
   }
 
   if not can_move or down.size + up.size == 0 {
-    @hold_up(Holdup { minute: now, riders: @waiting.size, short_of: :water })
+    @hold_up(Holdup { minute: now, riders: @waiting.size, short_of: lacking })
     return
   }
 
@@ -120,7 +125,7 @@ fn Model.send_car(edit self, now: Int, service: Service) {
   @hold_up(Holdup {
     minute: now,
     riders: foot.size - up.size,
-    short_of: if up.size < @rig.places { :water } else { :places },
+    short_of: if up.size < @rig.places { lacking } else { :places },
   })
 }
 

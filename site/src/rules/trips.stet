@@ -109,6 +109,18 @@ pub fn load(
   none
 }
 
+// Whether a whole tankful would have carried someone whom `trip` leaves in these queues.
+pub fn has_tank_for_more(trip: Trip?, rig: Rig, top: [Rider], foot: [Rider]) -> Bool {
+  down = top[..min(rig.places, top.size)]
+  lifted = trip?.up.size else 0
+  if trip is none and down.size > 0 {
+    return buckets_needed(total_kg(down), 0, rig.margin_kg) <= rig.tank
+  }
+
+  lifted < min(rig.places, foot.size)
+    and buckets_needed(total_kg(down), total_kg(foot[..lifted + 1]), rig.margin_kg) <= rig.tank
+}
+
 pub fn Trip.fares(self) -> Int {
   // Each rider pays the fare that they agreed to, or is paid it.
   claim result == @down.sum(_ => @departure.down_fare) + @up.sum(_ => @departure.up_fare)
