@@ -1,5 +1,7 @@
-import test_tabs { css, open_tab }
-import ../helpers { play_for }
+import json
+import test_tabs { BrowserTab, css, open_tab, wait }
+import ../helpers { almanac, play_for }
+import ../rules/game { Game, PastDay }
 
 with test_tabs
 
@@ -32,4 +34,56 @@ test "ten rows to a page doesn't hide the next day's early trips" {
   expect tab.is_visible("Next page")
   tab.click("Next page")
   expect tab.texts(css(".trips-run td")).has("06:15")
+}
+
+// Turns a table's pages, and returns the first cell of every row.
+fn read_all(tab: BrowserTab, table: Str) -> List<Text> {
+  next = css("{table} [aria-label='Next page']")
+  var cells = tab.texts(css("{table} td:first-child"))
+  while tab.count(next) > 0 and not tab.is_disabled(next) {
+    tab.click(next)
+    cells += tab.texts(css("{table} td:first-child"))
+  }
+
+  cells
+}
+
+// Takes up a game that has `size` days behind it, and plays until that many trips have left. It
+// returns their times.
+fn fill_tables(tab: BrowserTab, size: Int) -> List<Text> {
+  history = List.filled_by(size, day => PastDay {
+    number: day + 1,
+    rode: 0,
+    walked: 0,
+    balance: 0,
+    profit: 0,
+  })
+
+  var game = json.decode<Game>("\{\"day_number\": {size + 1}, \"history\": {json.encode(history)}}")
+  for hour in 0..16 { game.timetable.set(:trips, hour, 6) }
+  tab.store(:local, "railway", json.encode(game))
+  times =
+    game.dawn().played_out(game.timetable).trips.map(trip => clock_time(trip.departure.minute))
+  tab.click("Open the line")
+  while almanac(tab)[2] < times[size - 1] { wait(250ms) }
+  tab.click("Pause")
+  times[..size]
+}
+
+test "every row of both tables can be reached, whatever the page size and the number of rows" {
+  set_time_limit(120s)
+  page_size = each("10", "25", "50")
+  tab = open_tab("/")
+  tab.set_frame_rate(4)
+  tab.click("10×")
+  tab.click("Ledger")
+  for size in [26, 11, 1] {
+    times = fill_tables(tab, size)
+    if size == 26 {
+      for table in [".past-days", ".trips-run"] { tab.type(css("{table} select"), page_size) }
+    }
+
+    expect read_all(tab, ".trips-run") == times.reversed()
+    expect read_all(tab, ".past-days") == List.filled_by(size, day => "{size - day}")
+  }
 }
