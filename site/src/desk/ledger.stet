@@ -7,9 +7,6 @@ import ../rules/trips { Trip }
 import ../session
 import ../words { dollars, kilograms }
 
-// This is the data table's usual page.
-const rows_to_a_page = 25
-
 // `buckets` is negative for a trip that brought water back.
 data TripRow { time: Text, down_kg: Int, buckets: Int, up_kg: Int, riders: Int, fares: Int }
 
@@ -61,7 +58,7 @@ view Trips() {
       }
     }
   </data_table.Table>
-  if @rows.size > rows_to_a_page { <data_table.Footer table={@table}/> }
+  if not @rows.is_empty() { <data_table.Footer table={@table} label="Pages of trips"/> }
 }
 
 view PastDays() {
@@ -91,5 +88,5 @@ view PastDays() {
       }
     }
   </data_table.Table>
-  if @rows.size > rows_to_a_page { <data_table.Footer table={@table}/> }
+  if not @rows.is_empty() { <data_table.Footer table={@table} label="Pages of days"/> }
 }

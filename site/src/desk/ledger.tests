@@ -31,13 +31,13 @@ test "ten rows to a page doesn't hide the next day's early trips" {
   tab.click("Skip to evening")
   tab.click("Next morning")
   play_for(tab, 30)
-  expect tab.is_visible("Next page")
-  tab.click("Next page")
-  expect tab.texts(css(".trips-run td")).has("06:15")
+  expect tab.count(css(".trips-run tbody tr")) == 10 and read_all(tab, ".trips-run").size == 15
 }
 
 // Turns a table's pages, and returns the first cell of every row.
 fn read_all(tab: BrowserTab, table: Str) -> List<Text> {
+  previous = css("{table} [aria-label='Previous page']")
+  while tab.count(previous) > 0 and not tab.is_disabled(previous) { tab.click(previous) }
   next = css("{table} [aria-label='Next page']")
   var cells = tab.texts(css("{table} td:first-child"))
   while tab.count(next) > 0 and not tab.is_disabled(next) {
