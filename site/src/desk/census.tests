@@ -1,5 +1,5 @@
 import json
-import test_tabs { css, open_tab }
+import test_tabs { css, open_tab, role, wait }
 import ../helpers { open_game }
 
 with test_tabs
@@ -27,4 +27,13 @@ test "a house goes up for every 25 regulars" {
   first_hour = ".census .crowd-bread .hour:first-child"
   expect tab.attribute(css("{first_hour} .usual"), "style") == "height: 58%;"
   expect tab.attribute(css("{first_hour} .habit"), "style") == "height: 41%;"
+}
+
+test "the keyboard can read a bar's numbers, as the pointer can" {
+  tab = open_tab("/")
+  tab.click("Town")
+  tab.press_in(css(".census .crowd-bread .hour:first-child"), "right")
+  tab.press("down")
+  wait(1s)
+  expect tab.texts(role(:tooltip)) == ["07:00: 12 as usual, and 0 by habit"]
 }
