@@ -115,3 +115,10 @@ test "the weather that's promised for tomorrow is the weather that comes" {
   expect almanac(tab)[1] == "Rain" and tab.count(css(".rain")) == 1
   expect tab.has_text(css(".crowd-bread small"), "limits 20 to 50¢")
 }
+
+test "whatever has a tooltip can take the keyboard's focus, on every tab" {
+  tab = open_tab("/")
+  tab.click(each("Timetable", "Build", "Town", "Goals", "Ledger"))
+  can_focus = tab.count(css("button[data-tip], [tabindex][data-tip]"))
+  expect can_focus > 0 and can_focus == tab.count(css("[data-tip]"))
+}
