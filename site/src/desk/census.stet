@@ -5,6 +5,23 @@ import ../rules/timetable { Direction, clock_time, hour_count, opening_hour }
 import ../rules/town { Town }
 import ../session
 
+// The bars are one stop for the Tab key, and the arrow keys move it among them.
+var tab_stop: (Crowd, Int) = (:bread, 0)
+
+fn press(key: KeyEvent, crowd: Crowd, hour: Int) {
+  (across, down) = match key.key {
+    "ArrowLeft" => (-1, 0)
+    "ArrowRight" => (1, 0)
+    "ArrowUp" => (0, -1)
+    "ArrowDown" => (0, 1)
+    else => return
+  }
+
+  row = Crowd.all[(Int(crowd) + down).clamp(0, Crowd.all.size - 1)]
+  Window.focus("town-{row.name}-{(hour + across).clamp(0, hour_count - 1)}")
+  key.prevent_default()
+}
+
 pub view Census() {
   live busiest = Crowd.all.flat_map(crowd => turnouts(session.town, crowd)).max() else 0
 
@@ -47,7 +64,16 @@ view CrowdHours(crowd: Crowd, busiest: Int) {
       for hour in 0..hour_count {
         regulars = @everyone[hour] - @usual[hour]
         words = "{clock_time(hour * 60)}: {@usual[hour]} as usual, and {regulars} by habit"
-        <div class="hour" role="img" aria-label={words} data-tip={words}>
+        <div
+          id="town-{crowd.name}-{hour}"
+          class="hour"
+          role="img"
+          tabindex={if @tab_stop == (crowd, hour) { 0 } else { -1 }}
+          aria-label={words}
+          data-tip={words}
+          on.focus={@tab_stop = (crowd, hour)}
+          on.keydown={press(event, crowd, hour)}
+        >
           <div class="usual" style.height="{@usual[hour] * 100 / busiest}%"></div>
           <div class="habit" style.height="{regulars * 100 / busiest}%"></div>
         </div>

@@ -37,3 +37,21 @@ test "the keyboard can read a bar's numbers, as the pointer can" {
   wait(1s)
   expect tab.texts(role(:tooltip)) == ["07:00: 12 as usual, and 0 by habit"]
 }
+
+test "the bars are one stop for Tab, and the arrows go through them as they're drawn" {
+  tab = open_tab("/")
+  tab.click("Town")
+  expect tab.count(css(".census [tabindex='0']")) == 1
+  tab.press_in(css(".census [tabindex='0']"), "up")
+  tab.press("left")
+  for section, rows in [7, 5] {
+    for row in 0..rows {
+      drawn = "section:nth-of-type({section + 1}) > :nth-child({row + 2})"
+      expect tab.is_focused(css(".census {drawn} .hour:first-child"))
+      tab.press("down")
+    }
+  }
+
+  for _ in 0..16 { tab.press("right") }
+  expect tab.attribute(css(".census [tabindex='0']"), "id") == "town-sightseers-15"
+}
