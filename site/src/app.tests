@@ -73,6 +73,16 @@ test "a save that can't be read gives a new game" {
   expect almanac(open_game(`{"timetable": {"hours": []}}`)) == ["Day 1", "Fair", "06:00", "$25.00"]
 }
 
+test "the player is told of a save that can't be read, and it's kept" {
+  later_version = `{"day_number": 40, "built": ["zeppelin"]}`
+  tab = open_game(later_version)
+  expect tab.has_text(css("main"), "Your saved railway couldn’t be read")
+  expect tab.stored(:local, "railway") == later_version
+  tab.press_in("Trips at 21:00", "up")
+  expect not tab.has_text(css("main"), "Your saved railway couldn’t be read")
+  expect tab.stored(:local, "railway.unread") == later_version
+}
+
 test "every tab fits a phone" {
   tab = open_tab("/")
   tab.resize(360, 740)
