@@ -64,6 +64,7 @@ The page tests' figures for day 1 were first worked out by a separate program, w
 - *Balance* is the share of the lifting, margins included, that wasn't done by water, after taking off the water that was brought back.
 - Nothing is random. The weather repeats every nine days.
 - The game is saved in the browser as it stands each morning, with the latest timetable. A reload, or a change in another tab, takes a half-played day back to its morning. The ledger keeps 100 days.
+- If the save can't be read, the page says so and offers a new game. Playing on moves the old save to the storage key `railway.unread`.
 - A tab that has missed another's change to the timetable takes that one, and drops the edit that it was making.
 - Undo reaches back to the morning, for the hours that aren't over.
 

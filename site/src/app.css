@@ -7,6 +7,7 @@ main { max-width: 1560px; margin: 0 auto; padding: 0 20px 24px }
   align-items: start;
 }
 
+.unreadable { margin-bottom: 12px }
 .column { display: grid; grid-template-columns: minmax(0, 1fr); gap: 12px }
 .picture { position: relative; padding: 0; overflow: hidden }
 

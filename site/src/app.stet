@@ -35,6 +35,12 @@ fn run(action: Action) {
 view Page() {
   <main on.keydown={if @listener.press(event, commands) is some(action) { run(action) }}>
     <Masthead on.help={run(:help)}/>
+    if session.is_save_unreadable {
+      <p class="alert danger unreadable" role="alert">
+        "Your saved railway couldn’t be read, so this is a new one. Try reloading first. If you "
+        "play on, this one will be saved in its place."
+      </p>
+    }
     <div class="layout">
       <div class="column">
         <div class="panel picture">

@@ -37,6 +37,7 @@ pub var speed = Speed.stroll
 pub var evening: Evening? = none
 
 pub live current: Game = @evening?.morning else @saved.value
+pub live is_save_unreadable = @saved.is_unreadable
 pub live town = @current.town()
 live dawn = @current.dawn()
 pub live today: Day = @running else @dawn
