@@ -46,3 +46,10 @@ test "the last goal is celebrated once, and the game goes on" {
   tab.click("Skip to evening")
   expect tab.count(css(".finale")) == 0
 }
+
+test "a goal that's listed four times in a save isn't four goals" {
+  met = `["thrift", "thrift", "thrift", "thrift"]`
+  tab = open_game("\{\"goals_met\": {met}, \"timetable\": {generous()}}")
+  tab.click("Skip to evening")
+  expect tab.count(css("dialog .alert")) == 2 and tab.count(css(".finale")) == 0
+}
