@@ -1,7 +1,9 @@
 import json
+import random
 import test_tabs { css, open_tab }
 import ../helpers { almanac, open_game }
 import ../rules/timetable { Service, Timetable, hour_count }
+import ../rules/works { Work }
 
 with test_tabs
 
@@ -52,4 +54,21 @@ test "a goal that's listed four times in a save isn't four goals" {
   tab = open_game("\{\"goals_met\": {met}, \"timetable\": {generous()}}")
   tab.click("Skip to evening")
   expect tab.count(css("dialog .alert")) == 2 and tab.count(css(".finale")) == 0
+}
+
+fn evening_after(goals_met: List<Goal>, built: List<Work>) -> Text {
+  lists = "\"goals_met\": {json.encode(goals_met)}, \"built\": {json.encode(built)}"
+  tab = open_game("\{{lists}, \"timetable\": {generous()}}")
+  tab.click("Skip to evening")
+  tab.texts(css("dialog, .outlook, .next-goal")).join("\n")
+}
+
+test "a save that repeats its goals and works plays as one that doesn't" {
+  var dice = random.new(each(0..6))
+
+  // The day meets the first two goals, which may or may not be the last that are left.
+  goals = Goal.all[2..].filter(_ => dice.below(6) > 0)
+  works = Work.all.filter(_ => dice.below(4) == 0)
+  repeated_goals = goals.flat_map(goal => List.filled(1 + dice.below(2), goal))
+  expect evening_after(repeated_goals, works + works) == evening_after(goals, works)
 }
