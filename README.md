@@ -38,7 +38,7 @@ These hold for every timetable and every crowd, even if the timetable changes du
 - They take the game's numbers and tables as given: a bucket's weight, a trip's length and cost, the prices and grants, the weather, what each work does and which must come first, and who comes with what weight and limit.
 - They take the verdict on whether a goal is met as given too.
 - Apart from starting over, they end at site/src/rules/. That the page gives the rules the right day, hour and timetable is only tested.
-- They don't cover a save that was edited by hand, which may list a goal or a work twice.
+- They don't cover a save that was edited by hand, which may list a goal or a work twice. That such a repeat changes nothing is only tested.
 
 ### Checked as it runs
 

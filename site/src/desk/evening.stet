@@ -11,7 +11,7 @@ pub view EveningReport(evening: Evening) {
   live figures = Report(session.today).whole_day
   live tomorrow = weather_on(evening.morning.day_number + 1)
   live is_finale = not evening.goals.is_empty()
-    and evening.morning.goals_met.size + evening.goals.size == Goal.all.size
+    and Goal.all.all(goal => evening.morning.goals_met.has(goal) or evening.goals.has(goal))
 
   <dialog.AlertDialog
     class="evening"
