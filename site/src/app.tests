@@ -132,3 +132,10 @@ test "whatever has a tooltip can take the keyboard's focus, on every tab" {
   can_focus = tab.count(css("button[data-tip], [tabindex][data-tip]"))
   expect can_focus > 0 and can_focus == tab.count(css("[data-tip]"))
 }
+
+test "day 1,000,000 has a morning after it" {
+  tab = open_game(`{"day_number": 1000000}`)
+  tab.click("Skip to evening")
+  tab.click("Next morning")
+  expect almanac(tab)[0] == "Day 1000001"
+}
