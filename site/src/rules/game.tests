@@ -99,3 +99,10 @@ test "one good timetable meets the whole charter within a month, and the books a
   expect game.goals_met.size == 6 and game.built.size == 13
   expect game.cash == 2500 + game.history.sum(day => day.profit) + 48_500 - 153_500
 }
+
+test "a day of any size is followed by the next, which can be saved" {
+  day_number = 10.pow(each(0..=15))
+  var game = Game { day_number }
+  _ = play_day(edit game)
+  expect game.day_number == day_number + 1 and json.try_decode<Game>(json.encode(game)) == game
+}
