@@ -10,7 +10,7 @@ pub table Weather | label: Str | spring: Size | leisure: Size | patience: Int {
 
 const pattern: List<Weather> = [:fair, :fair, :fair, :rain, :fair, :heat, :fair, :fair, :heat]
 
-pub type DayNumber = Int where 1 <= it <= 1_000_000
+pub type DayNumber = Int where it >= 1
 
 pub fn weather_on(day: DayNumber) -> Weather { pattern[(day - 1) % pattern.size] }
 
