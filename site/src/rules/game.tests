@@ -106,3 +106,10 @@ test "a day of any size is followed by the next, which can be saved" {
   _ = play_day(edit game)
   expect game.day_number == day_number + 1 and json.try_decode<Game>(json.encode(game)) == game
 }
+
+test "yesterday isn't taken for today, though its cars and weather were the same" {
+  var game = Game()
+  yesterday = game.dawn().played_out(game.timetable)
+  _ = game.end_day(yesterday)
+  expect not game.is_today(yesterday) and game.is_today(game.dawn())
+}
