@@ -42,7 +42,7 @@ These hold for every timetable and every crowd, even if the timetable changes du
 
 ### Checked as it runs
 
-Each night checks that the day is over, and was run with that morning's cars, reservoir and spring. If not, it panics and saves nothing.
+Each night checks that the day is over, and was run with that morning's cars, reservoir, water, spring and riders. If not, it panics and saves nothing.
 
 ### Only tested
 

@@ -39,11 +39,13 @@ pub fn Game.weather(self) -> Weather { weather_on(@day_number) }
 
 pub fn Game.town(self) -> Town { Town { habits: @habits, built: @built, weather: @weather() } }
 
-// Whether a day is run with this morning's cars, reservoir and spring.
+// Whether a day is run with this morning's cars, reservoir, water, spring and riders.
 fn Game.is_today(self, day: Day) -> Bool {
   day.rig == works.rig(@built)
     and day.water.capacity == works.reservoir_capacity(@built)
+    and day.water.at_dawn == min(@water, day.water.capacity)
     and day.spring == weather_on(@day_number).spring
+    and day.arrivals == @town().arrivals()
 }
 
 // Today, before anyone has come.
