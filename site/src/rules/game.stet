@@ -96,10 +96,6 @@ pub fn Game.end_day(edit self, day: Day) -> List<Goal> {
   claim @cash == old @cash + day.profit() + result.sum(goal => goal.grant())
   claim @goals_met == old @goals_met + result
 
-  // The day that's paid for began with this morning's water, and had this morning's riders.
-  claim day.water.at_dawn == min(old @water, day.water.capacity)
-  claim day.arrivals == (old self).town().arrivals()
-
   // A goal is paid for just once, on the first night that it's met.
   claim every goal: Goal {
     spec is_due = goal.is_met_by(Report(day).whole_day) and not (old @goals_met).has(goal)

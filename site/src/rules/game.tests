@@ -113,3 +113,14 @@ test "yesterday isn't taken for today, though its cars and weather were the same
   _ = game.end_day(yesterday)
   expect not game.is_today(yesterday) and game.is_today(game.dawn())
 }
+
+test "a day from a railway that differs in any one way isn't today" {
+  other = [
+    Game { built: [:long_cars] },
+    Game { built: [:cistern] },
+    Game { water: 79 },
+    Game { day_number: 4 },
+    Game { habits: Habits().overnight((_, _) => 9) },
+  ][each(0..5)]
+  expect not Game().is_today(other.dawn())
+}
