@@ -34,7 +34,7 @@ These hold for every timetable and every crowd, even if the timetable changes du
 
 ### Where the proofs stop
 
-- They're about calls that return, and don't rule out a panic. The last one also trusts Stet's model of a page.
+- They're about calls that return, and don't rule out a panic. The last one also trusts Stet's model of a page, and doesn't stop other code from replacing the save.
 - They take the game's numbers and tables as given: a bucket's weight, a trip's length and cost, the prices and grants, the weather, what each work does and which must come first, and who comes with what weight and limit.
 - They take the verdict on whether a goal is met as given too.
 - Apart from starting over, they end at site/src/rules/. That the page gives the rules the right day, hour and timetable is only tested.
@@ -48,11 +48,18 @@ Each night checks that the day is over, and was run with that morning's cars, re
 
 - All that the proofs take as given, with each goal tried at its target and one short of it.
 - The figures for each hour and each crowd, the other shortages and the hours that they're shown in, and the reservoir's level through the day. These are compared with a plain model of a day, in site/src/rules/model.tests.
-- How fast habits grow and fade, the sum for balance, the ledger of past days, and that the game can be won.
+- That rides do make regulars, how fast habits grow and fade, the sum for balance, the ledger of past days, and that the game can be won.
 - That the forecast comes true, and the day keeps step with the clock. Both are checked after every event of every page test.
 - That a past hour can't be changed, that nothing is built once the line has opened, what Undo and Redo bring back, two tabs at once, and all that the page draws and saves.
 
 The page tests' figures for day 1 were first worked out by a separate program, which isn't kept here.
+
+## Questions for the owner
+
+- **Should people look past the next car?** They judge only the next one, so someone may walk at 06:50 who'd have taken a cheaper 07:15. They could wait for any car that's within their limit.
+- **Should changing an hour's trips while it runs be limited?** A car that would be due before the last is in is passed over, and switching back and forth can fit eight trips into an hour. The car could be delayed, or an hour's trips fixed once it has begun.
+- **Should a half-played day be saved?** A reload, or a change in another tab, takes it back to its morning. Playing it again gives the same day, unless an hour was changed while it ran.
+- **Should the save outlast a crash?** It's in the browser's local storage, which can lose its last minute if the browser is killed. Stet's `:unsent` area doesn't, but existing saves would have to be moved there.
 
 ## What the brief left open
 
