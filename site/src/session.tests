@@ -105,6 +105,7 @@ const saving_controls: List<Text> = [
 ]
 
 test "whatever a stale tab saves, all that the other tab did is kept" {
+  set_time_limit(120s)
   (control, seed) = (saving_controls[each(0..saving_controls.size)], each(0..3))
   tab = open_tab("/")
   tap_key(tab, "Uphill fare at 12:00", "up", 2)

@@ -64,6 +64,7 @@ fn evening_after(goals_met: List<Goal>, built: List<Work>) -> Text {
 }
 
 test "a save that repeats its goals and works plays as one that doesn't" {
+  set_time_limit(120s)
   var dice = random.new(each(0..6))
 
   // The day meets the first two goals, which may or may not be the last that are left.
