@@ -54,23 +54,37 @@ Each night checks that the day is over, and was run with that morning's cars, re
 
 The page tests' figures for day 1 were first worked out by a separate program, which isn't kept here.
 
-## Questions for the owner
+## Heavy loads
 
-- **Should people look past the next car?** They judge only the next one, so someone may walk at 06:50 who'd have taken a cheaper 07:15. They could wait for any car that's within their limit.
-- **Should changing an hour's trips while it runs be limited?** A car that would be due before the last is in is passed over, and switching back and forth can fit eight trips into an hour. The car could be delayed, or an hour's trips fixed once it has begun.
-- **Should a half-played day be saved?** A reload, or a change in another tab, takes it back to its morning. Playing it again gives the same day, unless an hour was changed while it ran.
-- **Should the save outlast a crash?** It's in the browser's local storage, which can lose its last minute if the browser is killed. Stet's `:unsent` area doesn't, but existing saves would have to be moved there.
+- **Offers.** Each day the harbor offers a piano (800 kg, $8), a boiler (1,600 kg, $24) and a church bell (2,800 kg, $60). The piano's hour is 11:00 on day 1, and five hours later each day. The boiler's is six hours after it, and the bell's eleven. 06:00 follows 21:00.
+- **Booking** and canceling are free until the line opens. A booking is for that day alone, and is saved with the morning. Undo doesn't touch it, and a tab that's still showing an earlier day books nothing.
+- **The lift.** A load waits through its hour, and goes on the first car that can lift it, with whoever is going down, even nobody. It fills the rising car, so riders going up keep their turn and judge the next car. The operator doesn't count that as a shortage. A car that can't lift it runs as it would without it.
+- **The books.** The fee is earned as the load leaves. One that's left forfeits half its fee as its hour ends. Both count in that hour. A carried load is weight lifted, but is never a rider or a walker, and makes no habits.
+- **The forecast** for a load that won't go gives the least that any of its hour's cars is short, with the water that the car could take. That includes cars that have already gone.
+- **The seventh goal** takes all three loads on three days running. A day with fewer ends the run. An older save opens with nothing booked and no run.
+
+These must always hold:
+
+- Each booked load ends in exactly one way: carried once, in its own hour, for its fee, or left, for its forfeit. It's left only if no car that was due in its hour, and not passed over, could lift it.
+- A trip with a load keeps the margin, with the fewest whole buckets.
+- With nothing booked, a day runs exactly as it did before there were loads.
+
+## What the owner has settled
+
+- People judge only the next car, so someone may walk at 06:50 who'd have taken a cheaper 07:15.
+- An hour's trips may change while it runs, even if more than six then fit. A car that's due before the last is in is passed over, and riders are offered the one after.
+- A half-played day isn't saved. A reload, or a change in another tab, takes it back to its morning.
+- The save stays in the browser's local storage, which can lose its last minute if the browser is killed. One that's edited by hand needs no more care.
 
 ## What the brief left open
 
 - A cart takes one place and pays one fare, as a person does.
-- If water is short, or the tank can't hold enough, the last in line at the harbor are left. They wait for the next car if it's still within their limit. A car with nobody to carry either way doesn't run.
+- If water is short, or the tank can't hold enough, the last in line at the harbor are left. They wait for the next car if it's still within their limit. A car with no load, and nobody to carry either way, doesn't run.
 - Each hour's last car leaves at five to. A rider pays the fare of the hour in which their car leaves, and counts in the hour in which they board or give up.
-- A trip takes five minutes. If a change of timetable makes a car due before the last is in, that car doesn't run, and riders are offered the one after.
-- A trip costs 30¢ to run. Cash can go below zero, which only stops you from building.
+- A trip takes five minutes, and costs 30¢ to run. Cash can go below zero, which only stops you from building.
 - *Balance* is the share of the lifting, margins included, that wasn't done by water, after taking off the water that was brought back.
 - Nothing is random. The weather repeats every nine days.
-- The game is saved in the browser as it stands each morning, with the latest timetable. A reload, or a change in another tab, takes a half-played day back to its morning. The ledger keeps 100 days.
+- The game is saved in the browser as it stands each morning, with the latest timetable. The ledger keeps 100 days.
 - If the save can't be read, the page says so and offers a new game. Playing on moves the old save to the storage key `railway.unread`.
 - A tab that has missed another's change to the timetable takes that one, and drops the edit that it was making.
 - Undo reaches back to the morning, for the hours that aren't over.
