@@ -1,6 +1,7 @@
 // The railway as it stands one morning, which is all that has to be saved.
 import fields
 import json { Json }
+import ./cargo { Bookings, Cargo }
 import ./charter { Goal }
 import ./crowds { Crowd }
 import ./day { Day }
@@ -29,6 +30,7 @@ pub type Game {
   pub readonly goals_met: List<Goal> = [],
   pub readonly history: List<PastDay> = [],
   pub timetable: Timetable = Timetable(),
+  pub readonly booked: List<Cargo> = [],
 }
 
 pub Game is Json
@@ -38,6 +40,8 @@ pub fn Game.new() -> Game { Game {} }
 pub fn Game.weather(self) -> Weather { weather_on(@day_number) }
 
 pub fn Game.town(self) -> Town { Town { habits: @habits, built: @built, weather: @weather() } }
+
+pub fn Game.bookings(self) -> Bookings { Bookings { day: @day_number, cargoes: @booked } }
 
 // Whether a day is run with this morning's cars, reservoir, water, spring and riders.
 fn Game.is_today(self, day: Day) -> Bool {
@@ -90,6 +94,18 @@ pub fn Game.build(edit self, work: Work) -> Bool {
   true
 }
 
+pub fn Game.set_booked(edit self, cargo: Cargo, is_booked: Bool) {
+  claim every other: Cargo {
+    @booked.has(other) == if other == cargo { is_booked } else { (old @booked).has(other) }
+  }
+
+  // It's free, either way.
+  claim identical(self, Game { ..old self, booked: @booked })
+
+  @booked.retain(other => other != cargo)
+  if is_booked { @booked.push(cargo) }
+}
+
 // Closes the books on today, lets the night pass, and returns the goals that were newly met.
 pub fn Game.end_day(edit self, day: Day) -> List<Goal> {
   require day.is_over() and @is_today(day)
@@ -122,7 +138,7 @@ pub fn Game.end_day(edit self, day: Day) -> List<Goal> {
     }
   }
 
-  claim @day_number == old @day_number + 1
+  claim @day_number == old @day_number + 1 and @booked.is_empty()
   claim @built == old @built and @timetable == old @timetable
 
   report = Report(day)
@@ -143,5 +159,6 @@ pub fn Game.end_day(edit self, day: Day) -> List<Goal> {
 
   if @history.size > days_remembered { @history.remove(0) }
   @day_number += 1
+  @booked = []
   met
 }

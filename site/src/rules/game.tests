@@ -68,6 +68,7 @@ test "a game reads back as it was saved" {
   var game = Game()
   _ = play_day(edit game)
   expect game.build(:cistern)
+  game.set_booked(:boiler, true)
   expect json.try_decode<Game>(json.encode(game)) == game
 }
 
@@ -123,4 +124,13 @@ test "a day from a railway that differs in any one way isn't today" {
     Game { habits: Habits().overnight((_, _) => 9) },
   ][each(0..5)]
   expect not Game().is_today(other.dawn())
+}
+
+test "a booking is free, can be canceled, and is for that day alone" {
+  var game = Game()
+  for cargo in [Cargo.piano, Cargo.bell, Cargo.piano] { game.set_booked(cargo, true) }
+  game.set_booked(:piano, false)
+  expect game == Game { booked: [:bell] }
+  _ = play_day(edit game)
+  expect game.booked.is_empty()
 }
