@@ -1,8 +1,9 @@
 // One day on the railway, a minute at a time.
+import ./cargo { Bookings, Cargo }
 import ./reservoir { Reservoir }
 import ./riders { Rider, Walker, are_in_order, take_the_stairs }
 import ./timetable { Departure, Direction, Timetable, closing_minute, trip_minutes }
-import ./trips { Rig, Trip, has_tank_for_more, load, takes_all_it_can }
+import ./trips { Rig, Trip, can_lift, has_tank_for_more, lift, load, takes_all_it_can }
 
 // Wages and wear, in cents.
 pub const trip_cost = 30
@@ -13,10 +14,14 @@ pub type Shortage = places | tank | water
 // Riders who were left on a platform when their car was due.
 pub data Holdup { minute: Int, riders: Int, short_of: Shortage }
 
+// A car that was due while a load waited, and was too light to lift it.
+data Miss { cargo: Cargo, short_kg: Int }
+
 pub type Day {
   pub readonly rig: Rig,
   pub readonly spring: Size,
   pub readonly arrivals: List<Rider>,
+  pub readonly bookings: Bookings,
   arrived: Size = 0,
   // The next minute to be played.
   pub readonly minute: Size = 0,
@@ -26,6 +31,7 @@ pub type Day {
   pub readonly trips: List<Trip> = [],
   pub readonly walkers: List<Walker> = [],
   pub readonly holdups: List<Holdup> = [],
+  misses: List<Miss> = [],
   // The reservoir's level at the end of each minute that has been played.
   pub readonly levels: List<Int> = [],
 }
@@ -59,6 +65,11 @@ pub type Day {
     trip.down.all(rider => rider.crowd.direction == :down)
       and trip.up.all(rider => rider.crowd.direction == :up)
   }
+  // A load goes only if it's booked, only in its own hour, and only once.
+  claim every trip in @trips {
+    if trip.cargo is some(cargo) { @bookings.hour_of(cargo) == trip.departure.minute / 60 }
+  }
+  claim every cargo: Cargo { @trips.count(trip => trip.cargo == cargo) <= 1 }
 
 // How many times this rider has crossed the hill, by car or by the stairs.
 spec fn crossings(rider: Rider, trips: [Trip], walkers: [Walker]) -> Int {
@@ -75,22 +86,42 @@ spec fn fits(trip: Trip, rig: Rig) -> Bool {
 }
 
 // `spring` is in buckets an hour.
-pub fn Day.new(rig: Rig, water: Reservoir, spring: Size, take arrivals: List<Rider>) -> Day {
+pub fn Day.new(
+  rig: Rig,
+  water: Reservoir,
+  spring: Size,
+  take arrivals: List<Rider>,
+  bookings: Bookings = Bookings {},
+) -> Day {
   proved require water.is_untouched()
   proved require are_in_order(arrivals)
   claim result.rig == rig and result.water == water and result.spring == spring
-  claim result.arrivals == arrivals and result.minute == 0
+  claim result.arrivals == arrivals and result.bookings == bookings and result.minute == 0
 
-  Day { rig, water, spring, arrivals }
+  Day { rig, water, spring, arrivals, bookings }
 }
 
 pub fn Day.is_over(self) -> Bool { @minute >= closing_minute }
+
+pub fn Day.has_carried(self, cargo: Cargo) -> Bool { @trips.any(trip => trip.cargo == cargo) }
+
+// The load that's booked for this hour, unless it has gone.
+pub fn Day.cargo_waiting(self, hour: Int) -> Cargo? {
+  cargo = try @bookings.at(hour)
+  if @has_carried(cargo) { none } else { cargo }
+}
+
+// How many kilograms short the best car was, of those that couldn't lift this load.
+pub fn Day.shortfall(self, cargo: Cargo) -> Int? {
+  @misses.filter(miss => miss.cargo == cargo).map(miss => miss.short_kg).min()
+}
 
 // Playing changes neither the railway nor who is to come, and what has happened stays as it was.
 spec fn Day.follows(self, earlier: Day) -> Bool {
   @rig == earlier.rig
     and @spring == earlier.spring
     and @arrivals == earlier.arrivals
+    and @bookings == earlier.bookings
     and @water.capacity == earlier.water.capacity
     and @water.at_dawn == earlier.water.at_dawn
     and @trips.starts_with(earlier.trips)
@@ -152,8 +183,18 @@ pub fn Day.play_minute(edit self, timetable: Timetable) {
   // A car that's due is loaded, with all the water that there is by then, unless it's still on the
   // hill. `one_timetable_misses_no_car` shows that only a change of timetable can bring that about.
   spec level = min(old @water.level + (old self).trickle(), old @water.capacity)
-  claim if timetable.has_car_at(old @minute) and (old self).cars_ready_at() == old @minute {
+  spec is_car_due = timetable.has_car_at(old @minute) and (old self).cars_ready_at() == old @minute
+  claim if is_car_due and @trip_since(old self)?.cargo is none {
     takes_all_it_can(@trip_since(old self), @rig, level, top, foot)
+  }
+
+  // It takes a load just when that's booked for this hour, hasn't gone, and can be lifted. So a
+  // load goes on the first car that can lift it, and is left only if none could.
+  claim every cargo: Cargo {
+    spec is_waiting =
+      @bookings.hour_of(cargo) == old @minute / 60 and not (old self).has_carried(cargo)
+    (@trip_since(old self)?.cargo == cargo)
+      == (is_car_due and is_waiting and can_lift(cargo, @rig, level, top))
   }
 
   // Only what won't fit in the reservoir is spilled.
@@ -268,7 +309,14 @@ fn Day.dispatch(edit self, car: Departure) {
     trip.departure.minute + trip_minutes <= car.minute
   }
 
-  claim takes_all_it_can(@trip_since(old self), @rig, old @water.level, old @top, old @foot)
+  claim if (old self).cargo_waiting(car.minute / 60) is some(cargo)
+      and can_lift(cargo, @rig, old @water.level, old @top) {
+    @trip_since(old self)?.cargo == cargo
+  } else {
+    @trip_since(old self)?.cargo is none
+      and takes_all_it_can(@trip_since(old self), @rig, old @water.level, old @top, old @foot)
+  }
+
   claim are_left_by(@trip_since(old self), old @top, old @foot, self)
   claim if @trip_since(old self) is some(made) {
     @trips == old @trips + [made] and made.departure == car
@@ -276,10 +324,19 @@ fn Day.dispatch(edit self, car: Departure) {
     @trips == old @trips
   }
 
-  // The reservoir is blamed just when a whole tankful would have carried more.
+  // The reservoir is blamed just when a whole tankful would have carried more riders.
   claim @holdups.starts_with(old @holdups)
   claim @holdups[(old @holdups).size..].any(holdup => holdup.short_of == :water)
-    == not takes_all_it_can(@trip_since(old self), @rig, @rig.tank, old @top, old @foot)
+    == (@trip_since(old self)?.cargo is none
+      and not takes_all_it_can(@trip_since(old self), @rig, @rig.tank, old @top, old @foot))
+
+  if @cargo_waiting(car.minute / 60) is some(cargo) {
+    match lift(cargo, @rig, @water, car, @top) {
+      // Those at the foot keep their turn. That's no holdup, since nothing was short.
+      :lifted(haul) => return @send_off(haul)
+      :short(short_kg) => @misses.push(Miss { cargo, short_kg })
+    }
+  }
 
   loaded = load(@rig, @water, car, @top, @foot)
   too_little: Shortage = if has_tank_for_more(loaded, @rig, @top, @foot) { :water } else { :tank }
@@ -288,12 +345,16 @@ fn Day.dispatch(edit self, car: Departure) {
     return
   }
 
+  @send_off(trip)
+  @note_holdup(car, @foot.size, if trip.up.size == @rig.places { :places } else { too_little })
+}
+
+fn Day.send_off(edit self, trip: Trip) {
   @water.serve_trip(trip.poured, trip.returned)
   @top.remove_range(0, trip.down.size)
   @foot.remove_range(0, trip.up.size)
   @trips.push(trip)
-  @note_holdup(car, @top.size, :places)
-  @note_holdup(car, @foot.size, if trip.up.size == @rig.places { :places } else { too_little })
+  @note_holdup(trip.departure, @top.size, :places)
 }
 
 fn Day.note_holdup(edit self, car: Departure, riders: Int, short_of: Shortage) {

@@ -84,3 +84,50 @@ test "by closing time, each of the town's riders has ridden or walked just once"
   expect describe.sorted()
     == riders.map(rider => (rider.arrived, Int(rider.crowd), rider.kg, rider.limit)).sorted()
 }
+
+// On day 16 the piano's hour is 06:00. It takes 320 kg of riders, as well as a full tank.
+fn piano_day(arrivals: List<Rider>) -> Day {
+  Day(small_cars, Reservoir(100, 100), 0, arrivals, bookings: Bookings {
+    day: 16,
+    cargoes: [:piano],
+  })
+}
+
+fn boulder(arrived: Int) -> Rider { Rider { crowd: :stone, kg: 320, arrived, limit: 99 } }
+
+fn hauls(day: Day) -> List<(Int, Cargo?)> {
+  day.trips.map(trip => (trip.departure.minute, trip.cargo))
+}
+
+test "a load goes once, on the first car that can lift it" {
+  day = piano_day([rider(:fish, 0, 99), boulder(20), boulder(40)]).played_out(all_day(0, 0, 3))
+  expect hauls(day) == [(15, none), (35, :piano), (55, none)]
+}
+
+test "those whom a load leaves keep their turn, or walk if the next car is too late" {
+  riders: List<Rider> = [boulder(0), rider(:fish, 0, 34), rider(:fish, 0, 35), rider(:fish, 20, 99)]
+  day = piano_day(riders).played_out(all_day(0, 0, 3))
+  expect day.trips.map(trip => trip.up.map(each => each.limit)) == [[], [35, 99]]
+  expect day.walkers.map(walker => (walker.rider.limit, walker.left)) == [(34, 16)]
+  expect day.holdups.is_empty()
+}
+
+test "a load doesn't wait for the next hour's car" {
+  day = piano_day([rider(:stone, 20, 99), boulder(56)]).played_out(all_day(0, 0, 3))
+  expect hauls(day) == [(35, none), (75, none)] and day.shortfall(:piano) == 240
+}
+
+test "a car that's passed over lifts no load" {
+  var day = piano_day([rider(:fish, 0, 99), boulder(8)])
+  for _ in 0..8 { day.play_minute(all_day(0, 0, 5)) }
+  expect hauls(day.played_out(all_day(0, 0, 4))) == [(7, none), (25, :piano)]
+}
+
+test "a load that no car can lift changes nothing that runs" (hours: [Service; 16], number: u8) {
+  riders = Town { habits: Habits(), built: [], weather: :fair }.arrivals()
+  bookings = Bookings { day: Int(number) + 1, cargoes: [:bell] }
+  plain = Day(works.rig([]), Reservoir(80, 80), 15, riders)
+  booked = Day { ..plain, bookings }.played_out(Timetable { hours })
+  expect Day { ..booked, bookings: Bookings {}, misses: [] }
+    == plain.played_out(Timetable { hours })
+}

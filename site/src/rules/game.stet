@@ -43,13 +43,14 @@ pub fn Game.town(self) -> Town { Town { habits: @habits, built: @built, weather:
 
 pub fn Game.bookings(self) -> Bookings { Bookings { day: @day_number, cargoes: @booked } }
 
-// Whether a day is run with this morning's cars, reservoir, water, spring and riders.
+// Whether a day is run with this morning's cars, reservoir, water, spring, riders and bookings.
 fn Game.is_today(self, day: Day) -> Bool {
   day.rig == works.rig(@built)
     and day.water.capacity == works.reservoir_capacity(@built)
     and day.water.at_dawn == min(@water, day.water.capacity)
     and day.spring == weather_on(@day_number).spring
     and day.arrivals == @town().arrivals()
+    and day.bookings == @bookings()
 }
 
 // Today, before anyone has come.
@@ -59,7 +60,7 @@ pub fn Game.dawn(self) -> Day {
   claim result.arrivals == @town().arrivals()
 
   reservoir = Reservoir(works.reservoir_capacity(@built), @water)
-  Day(works.rig(@built), reservoir, @weather().spring, @town().arrivals())
+  Day(works.rig(@built), reservoir, @weather().spring, @town().arrivals(), bookings: @bookings())
 }
 
 pub type Offer = built | needs(Work) | too_dear | open

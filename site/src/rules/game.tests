@@ -122,7 +122,8 @@ test "a day from a railway that differs in any one way isn't today" {
     Game { water: 79 },
     Game { day_number: 4 },
     Game { habits: Habits().overnight((_, _) => 9) },
-  ][each(0..5)]
+    Game { booked: [:piano] },
+  ][each(0..6)]
   expect not Game().is_today(other.dawn())
 }
 

@@ -1,6 +1,7 @@
 // A slow, plain railway, written from README.md. It shares no code or constant with the real one,
 // so that a slip in either shows up as a difference.
 import random
+import ./cargo { Bookings, Cargo }
 import ./crowds { Crowd }
 import ./day { Day, Holdup, Shortage }
 import ./game { Game }
@@ -14,12 +15,34 @@ import ./trips { Rig }
 import ./weather { Weather }
 import ./works { Work }
 
-data Ride { minute: Int, riders: List<Rider>, poured: Int, returned: Int, fares: Int }
+data Ride {
+  minute: Int,
+  riders: List<Rider>,
+  poured: Int,
+  returned: Int,
+  fares: Int,
+  cargo: Cargo? = none,
+}
+
+// A booked load. `shorts` has the kilograms that each car lacked to lift it.
+data Job { cargo: Cargo, kg: Int, hour: Int, has_gone: Bool = false, shorts: List<Int> = [] }
+
+fn jobs(bookings: Bookings) -> List<Job> {
+  var piano = 11 - 6
+  for _ in 1..bookings.day { piano = (piano + 5) % 16 }
+  offers = [
+    Job { cargo: :piano, kg: 800, hour: piano },
+    Job { cargo: :boiler, kg: 1600, hour: (piano + 6) % 16 },
+    Job { cargo: :bell, kg: 2800, hour: (piano + 11) % 16 },
+  ]
+  offers.filter(job => bookings.cargoes.has(job.cargo))
+}
 
 data Model {
   rig: Rig,
   capacity: Int,
   level: Int,
+  jobs: List<Job>,
   // The spring's water that hasn't yet filled a bucket, in sixtieths of one.
   drips: Int = 0,
   waiting: List<Rider> = [],
@@ -74,8 +97,38 @@ fn Model.play(edit self, now: Int, hours: [Service], spring: Int, riders: [Rider
     }
   }
 
-  if next == now { @send_car(now, hours[now / 60]) }
+  if next == now and not @send_load(now, hours[now / 60]) { @send_car(now, hours[now / 60]) }
   @levels.push(@level)
+}
+
+// Returns whether a load went.
+fn Model.send_load(edit self, now: Int, service: Service) -> Bool {
+  at = @jobs.find_where(job => job.hour == now / 60 and not job.has_gone) else return false
+  top = @waiting.filter(goes_down)
+  down = top[..min(top.size, @rig.places)]
+  var lacking = @jobs[at].kg + @rig.margin_kg - weight(down), poured = 0, returned = 0
+  while lacking > 0 and poured < @level and poured < @rig.tank {
+    poured += 1
+    lacking -= 20
+  }
+
+  if lacking > 0 {
+    @jobs[at].shorts.push(lacking)
+    return false
+  }
+
+  while lacking <= -20 and returned < @rig.return_tank and @level + returned < @capacity {
+    returned += 1
+    lacking += 20
+  }
+
+  fares = down.size * service.down_fare
+  @rides.push(Ride { minute: now, riders: down, poured, returned, fares, cargo: @jobs[at].cargo })
+  @jobs[at].has_gone = true
+  @level += returned - poured
+  @waiting = top[down.size..] + @waiting.filter(rider => not goes_down(rider))
+  @hold_up(Holdup { minute: now, riders: top.size - down.size, short_of: :places })
+  true
 }
 
 fn Model.send_car(edit self, now: Int, service: Service) {
@@ -165,7 +218,13 @@ data Change { minute: Int, hour: Int, service: Service }
 // Plays the day on both railways, and compares all that they record.
 fn compare(dawn: Day, timetable: Timetable, changes: [Change]) {
   var day = dawn, plan = timetable
-  var model = Model { rig: dawn.rig, capacity: dawn.water.capacity, level: dawn.water.level }
+  var model = Model {
+    rig: dawn.rig,
+    capacity: dawn.water.capacity,
+    level: dawn.water.level,
+    jobs: jobs(dawn.bookings),
+  }
+
   for now in 0..960 {
     for change in changes {
       if change.minute == now { plan.hours[change.hour] = change.service }
@@ -179,6 +238,8 @@ fn compare(dawn: Day, timetable: Timetable, changes: [Change]) {
   expect day.trips.map(
     trip => (trip.departure.minute, trip.down + trip.up, trip.poured, trip.returned)
   ) == model.rides.map(ride => (ride.minute, ride.riders, ride.poured, ride.returned))
+  expect day.trips.map(trip => trip.cargo) == model.rides.map(ride => ride.cargo)
+  for job in model.jobs { expect day.shortfall(job.cargo) == job.shorts.min() }
   expect day.holdups == model.holdups and day.levels == model.levels
   expect day.profit() == model.rides.sum(ride => ride.fares - 30)
   report = Report(day)
@@ -230,6 +291,29 @@ test "a day in the real town agrees with the model" (
   riders = Town { habits: Habits(), built, weather }.arrivals()
   water = Reservoir(works.reservoir_capacity(built), 80)
   compare(Day(works.rig(built), water, weather.spring, riders), Timetable { hours }, [])
+}
+
+// The fares down are low enough to draw weight, and the timetable changes while the loads wait.
+test "a day with loads booked agrees with the model" (seed: u32) {
+  var dice = random.new(seed)
+  bookings = Bookings { day: 1 + dice.below(40), cargoes: Cargo.all.filter(_ => dice.below(4) > 0) }
+  built = Work.all.filter(_ => dice.below(2) == 0)
+  rides = dice.below(8)
+  riders = Town { habits: Habits().overnight((_, _) => rides), built, weather: :fair }.arrivals()
+  hours =
+    List.filled_by(16, _ => Service { ..any_service(edit dice), down_fare: dice.below(40) - 25 })
+  changes = jobs(bookings).flat_map(job => List.filled_by(dice.below(6), _ => Change {
+    minute: job.hour * 60 + dice.below(60),
+    hour: job.hour,
+    service: Service { ..hours[job.hour], trips: dice.below(7) },
+  }))
+
+  water = Reservoir(works.reservoir_capacity(built), dice.below(500))
+  compare(
+    Day(works.rig(built), water, dice.below(90), riders, bookings: bookings),
+    Timetable { hours },
+    changes,
+  )
 }
 
 test "the first day, whose figures the page's tests expect, agrees with the model" {

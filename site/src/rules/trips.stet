@@ -1,5 +1,6 @@
 // The operator's job: who boards, how much water goes in, and whether the cars may go.
 import ./balance { bucket_kg, buckets_needed, buckets_to_spare, outweighs }
+import ./cargo { Cargo }
 import ./reservoir { Reservoir }
 import ./riders { Rider, total_kg }
 import ./timetable { Departure }
@@ -14,22 +15,27 @@ pub type Trip {
   pub readonly departure: Departure,
   pub readonly down: List<Rider>,
   pub readonly up: List<Rider>,
+  pub readonly cargo: Cargo? = none,
   pub readonly margin_kg: Int,
   pub readonly poured: Int,
   pub readonly returned: Int,
 }
   claim @poured >= 0 and @returned >= 0
-  // A car with nobody to carry either way doesn't run.
-  claim @down.size + @up.size > 0
+  // A car with nothing to carry either way doesn't run, and a load fills the rising car.
+  claim if @cargo is none { @down.size + @up.size > 0 } else { @up.is_empty() }
   // The descending car outweighs the rising one by the margin.
   claim outweighs(
     total_kg(@down) + @poured * bucket_kg,
-    total_kg(@up) + @returned * bucket_kg,
+    total_kg(@up) + (@cargo?.kg else 0) + @returned * bucket_kg,
     @margin_kg,
   )
   // No smaller number of buckets would have done.
   claim every fewer in 0..@poured {
-    not outweighs(total_kg(@down) + fewer * bucket_kg, total_kg(@up), @margin_kg)
+    not outweighs(
+      total_kg(@down) + fewer * bucket_kg,
+      total_kg(@up) + (@cargo?.kg else 0),
+      @margin_kg,
+    )
   }
   // Nobody is carried whose fare and wait come to more than their limit.
   claim every rider in @down { rider.will_ride(@departure.down_fare, @departure.minute) }
@@ -77,6 +83,7 @@ pub fn load(
   proved require every rider in foot { rider.will_ride(departure.up_fare, departure.minute) }
   claim if result is some(trip) {
     trip.departure == departure
+      and trip.cargo is none
       and trip.margin_kg == rig.margin_kg
       and trip.down == top[..min(rig.places, top.size)]
       and trip.up.size <= min(rig.places, foot.size)
@@ -107,6 +114,42 @@ pub fn load(
   }
 
   none
+}
+
+// Whether those who'd board at the top, and all the water that the car could take, lift this load.
+pub spec fn can_lift(cargo: Cargo, rig: Rig, level: Int, top: [Rider]) -> Bool {
+  heaviest_kg = total_kg(top[..min(rig.places, top.size)]) + min(rig.tank, level) * bucket_kg
+  outweighs(heaviest_kg, cargo.kg, rig.margin_kg)
+}
+
+pub type Lift = lifted(Trip) | short(kg: Int)
+
+// Sends a load up alone, against whoever boards at the top, even if that's nobody.
+pub fn lift(cargo: Cargo, rig: Rig, water: Reservoir, departure: Departure, top: [Rider]) -> Lift {
+  proved require every rider in top { rider.will_ride(departure.down_fare, departure.minute) }
+  claim (result is :lifted(_)) == can_lift(cargo, rig, water.level, top)
+  claim if result is :lifted(trip) {
+    trip.departure == departure
+      and trip.cargo == cargo
+      and trip.margin_kg == rig.margin_kg
+      and trip.down == top[..min(rig.places, top.size)]
+      and trip.poured <= min(rig.tank, water.level)
+      and trip.returned <= min(rig.return_tank, water.room())
+  }
+
+  claim if result is :lifted(trip) and trip.returned < min(rig.return_tank, water.room()) {
+    not outweighs(total_kg(trip.down), cargo.kg + (trip.returned + 1) * bucket_kg, rig.margin_kg)
+  }
+
+  down = top[..min(rig.places, top.size)]
+  down_kg = total_kg(down)
+  short_kg = cargo.kg + rig.margin_kg - down_kg - min(rig.tank, water.level) * bucket_kg
+  if short_kg > 0 { return :short(short_kg) }
+
+  poured = buckets_needed(down_kg, cargo.kg, rig.margin_kg)
+  spare = buckets_to_spare(down_kg, cargo.kg, rig.margin_kg)
+  returned = min(spare, min(rig.return_tank, water.room()))
+  :lifted(Trip { departure, down, up: [], cargo, margin_kg: rig.margin_kg, poured, returned })
 }
 
 // Whether a whole tankful would have carried someone whom `trip` leaves in these queues.

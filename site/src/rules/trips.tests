@@ -45,3 +45,13 @@ test "spare weight lifts water, as far as the return tank and the reservoir allo
   expect loaded(with_tank, 50, [210, 210], [])?.returned == 12
   expect loaded(with_tank, 96, [210, 210], [])?.returned == 4
 }
+
+test "a load goes at exactly the margin, and is short by a kilogram below it" {
+  full = Reservoir(100, 100)
+  expect lift(:piano, rig, full, noon, queue([520])) is :lifted(trip) and trip.poured == 20
+  expect lift(:piano, rig, full, noon, queue([519])) == :short(1)
+}
+
+test "a load's shortfall counts only the riders who have a place, and the water that there is" {
+  expect lift(:piano, rig, Reservoir(100, 5), noon, queue([100, 100, 100, 900])) == :short(520)
+}
