@@ -47,7 +47,7 @@ live undone = @edits.retrace(:undo, @current.timetable, @this_hour)
 live redone = @edits.retrace(:redo, @current.timetable, @this_hour)
 pub live can_undo = @undone is not none
 pub live can_redo = @redone is not none
-pub live cash = @current.cash + @today.profit()
+pub live cash = @current.cash + @today.profit_during(@this_hour)
 
 // The whole of today, as it will go if the timetable stays as it is.
 pub live rehearsal = (@replanned else @dawn).played_out(@current.timetable)

@@ -363,9 +363,36 @@ fn Day.note_holdup(edit self, car: Departure, riders: Int, short_of: Shortage) {
   }
 }
 
-// Fares taken, less fares paid out and the cost of running the cars, in cents.
-pub fn Day.profit(self) -> Int {
-  claim result == @trips.sum(trip => trip.fares()) - @trips.size * trip_cost
+pub fn Day.carried(self) -> List<Cargo> { Cargo.all.filter(cargo => @has_carried(cargo)) }
 
-  @trips.sum(trip => trip.fares() - trip_cost)
+// The loads that were booked for an hour before this one, and never went.
+pub fn Day.left_before(self, hour: Int) -> List<Cargo> {
+  Cargo.all.filter(
+    cargo => @bookings.hour_of(cargo) is some(booked) and booked < hour and not @has_carried(cargo)
+  )
+}
+
+// A booked load brings its fee once it has gone, or else costs half of it once its hour is over.
+spec fn Day.brought_by(self, cargo: Cargo) -> Int {
+  hour = @bookings.hour_of(cargo) else return 0
+  if @trips.any(trip => trip.cargo == cargo) { return cargo.dollars * 100 }
+  if @minute >= (hour + 1) * 60 { -cargo.dollars * 50 } else { 0 }
+}
+
+// Fares and fees taken, less fares paid out, forfeits and the cost of running the cars, in cents.
+pub fn Day.profit(self) -> Int {
+  claim result
+    == @trips.sum(trip => trip.fares())
+      - @trips.size * trip_cost
+      + Cargo.all.sum(cargo => @brought_by(cargo))
+
+  @profit_during(@minute / 60)
+}
+
+// The profit so far, while the clock is in this hour. The day plays each minute as it begins, but
+// a forfeit isn't due until its hour's last minute has ended.
+pub fn Day.profit_during(self, hour: Int) -> Int {
+  fees = @carried().sum(cargo => cargo.fee())
+  forfeits = @left_before(hour).sum(cargo => cargo.forfeit())
+  @trips.sum(trip => trip.fares() - trip_cost) + fees - forfeits
 }

@@ -1,4 +1,5 @@
-import ./timetable { Fare, Service, TripCount }
+import random
+import ./timetable { Fare, Service, Setting, TripCount }
 
 fn set_all_day(edit game: Game, down_fare: Fare, up_fare: Fare, trips: TripCount) {
   game.timetable = Timetable {
@@ -134,4 +135,62 @@ test "a booking is free, can be canceled, and is for that day alone" {
   expect game == Game { booked: [:bell] }
   _ = play_day(edit game)
   expect game.booked.is_empty()
+}
+
+// The figures are from the last build that had no loads.
+test "with nothing booked, forty days of changing timetables go as they did before" {
+  var dice = random.new(11), game = Game { cash: 60_000 }, buckets = 0, holdups = 0
+  for _ in 0..40 {
+    _ = game.build(Work.all[dice.below(13)])
+    var day = game.dawn()
+    while not day.is_over() {
+      setting = Setting.all[dice.below(3)]
+      wanted = setting.lowest + dice.below(14) * setting.step
+      if dice.below(20) == 0 { game.timetable.set(setting, day.minute / 60, wanted) }
+      day.play_minute(game.timetable)
+    }
+
+    buckets += day.levels.sum()
+    holdups += day.holdups.size
+    _ = game.end_day(day)
+  }
+
+  (rode, balance) = (game.history.sum(past => past.rode), game.history.sum(past => past.balance))
+  expect [game.cash, rode, balance, game.habits.total_regulars(), buckets, holdups]
+    == [-51_060, 13_412, 2416, 244, 1_647_738, 1708]
+}
+
+// Day 16 has the piano at 06:00, and its only trip is the 06:55.
+fn lone_piano(water: Size, built: List<Work>, down_fare: Fare) -> Day {
+  var game = Game { day_number: 16, water, built, booked: [:piano] }
+  set_all_day(edit game, 70, 70, 0)
+  game.timetable.hours[0] = Service { down_fare, up_fare: 70, trips: 1 }
+  game.dawn().played_out(game.timetable)
+}
+
+test "water alone lifts a load, which is no rider" {
+  day = lone_piano(32, [:long_cars], 70)
+  expect day.trips.map(trip => (trip.cargo, trip.poured, trip.riders())) == [(:piano, 46, 0)]
+  books = Report(day)
+  expect (books.whole_day.rode(), books.whole_day.profit(), books.hours[0].profit())
+    == (0, 770, 770)
+}
+
+test "with a bucket less no car runs, and the forfeit counts in the load's own hour" {
+  day = lone_piano(31, [:long_cars], 70)
+  expect day.shortfall(:piano) == 20 and day.trips.is_empty() and day.profit() == -400
+  expect Report(day).hours[..2].map(hour => hour.profit()) == [-400, 0]
+}
+
+test "riders alone lift a load, and the return tank takes what's spare" {
+  day = lone_piano(0, [:long_cars, :return_tank], -25)
+  expect day.trips.map(trip => (trip.down.size, trip.poured, trip.returned)) == [(12, 0, 14)]
+  books = Report(day).whole_day
+  expect (books.going(:down).rode_kg, books.balance(), books.profit()) == (1218, 100, 470)
+}
+
+test "a load makes no habits" {
+  var game = Game { day_number: 16, water: 32, built: [:long_cars], booked: [:piano] }
+  _ = game.end_day(lone_piano(32, [:long_cars], 70))
+  expect game.habits == Habits() and game.cash == 2500 + 770
 }

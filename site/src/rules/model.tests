@@ -25,15 +25,22 @@ data Ride {
 }
 
 // A booked load. `shorts` has the kilograms that each car lacked to lift it.
-data Job { cargo: Cargo, kg: Int, hour: Int, has_gone: Bool = false, shorts: List<Int> = [] }
+data Job {
+  cargo: Cargo,
+  kg: Int,
+  fee: Int,
+  hour: Int,
+  has_gone: Bool = false,
+  shorts: List<Int> = [],
+}
 
 fn jobs(bookings: Bookings) -> List<Job> {
   var piano = 11 - 6
   for _ in 1..bookings.day { piano = (piano + 5) % 16 }
   offers = [
-    Job { cargo: :piano, kg: 800, hour: piano },
-    Job { cargo: :boiler, kg: 1600, hour: (piano + 6) % 16 },
-    Job { cargo: :bell, kg: 2800, hour: (piano + 11) % 16 },
+    Job { cargo: :piano, kg: 800, fee: 800, hour: piano },
+    Job { cargo: :boiler, kg: 1600, fee: 2400, hour: (piano + 6) % 16 },
+    Job { cargo: :bell, kg: 2800, fee: 6000, hour: (piano + 11) % 16 },
   ]
   offers.filter(job => bookings.cargoes.has(job.cargo))
 }
@@ -203,6 +210,10 @@ fn Model.books(self, from: Int, to: Int) -> Tally {
     poured: rides.sum(ride => ride.poured),
     returned: rides.sum(ride => ride.returned),
     fares: rides.sum(ride => ride.fares),
+    carried: @jobs.map(job => job.cargo).filter(cargo => rides.any(ride => ride.cargo == cargo)),
+    forfeited: @jobs
+      .filter(job => not job.has_gone and from <= job.hour * 60 + 59 < to)
+      .map(job => job.cargo),
   }
 
   for holdup in @holdups {
@@ -241,7 +252,8 @@ fn compare(dawn: Day, timetable: Timetable, changes: [Change]) {
   expect day.trips.map(trip => trip.cargo) == model.rides.map(ride => ride.cargo)
   for job in model.jobs { expect day.shortfall(job.cargo) == job.shorts.min() }
   expect day.holdups == model.holdups and day.levels == model.levels
-  expect day.profit() == model.rides.sum(ride => ride.fares - 30)
+  for_loads = model.jobs.sum(job => if job.has_gone { job.fee } else { -job.fee / 2 })
+  expect day.profit() == model.rides.sum(ride => ride.fares - 30) + for_loads
   report = Report(day)
   expect report.whole_day == model.books(0, 960)
   for hour in 0..16 {

@@ -1,5 +1,6 @@
 // A day's figures. A rider counts in the hour that they board, or give up.
 import ./balance { bucket_kg }
+import ./cargo { Cargo }
 import ./crowds { Crowd }
 import ./day { Day, Shortage, trip_cost }
 import ./timetable { Direction, Hour, hour_count }
@@ -16,6 +17,8 @@ pub data Tally {
   returned: Int = 0,
   fares: Int = 0,
   shortages: List<Shortage> = [],
+  carried: List<Cargo> = [],
+  forfeited: List<Cargo> = [],
 } where flows.size == Crowd.all.size
 
 pub data Report { whole_day: Tally, hours: List<Tally> }
@@ -49,7 +52,13 @@ fn tally(day: Day, includes: fn(Int) -> Bool) -> Tally {
   claim adds_up(result, trips)
   claim result.flows.sum(flow => flow.walked) == day.walkers.count(walker => includes(walker.left))
 
-  var sum = Tally {}
+  today = day.bookings.day
+  var sum = Tally {
+    carried: day.carried().filter(cargo => includes(cargo.hour_on(today) * 60)),
+    forfeited: day.left_before(day.minute / 60)
+      .filter(cargo => includes(cargo.hour_on(today) * 60)),
+  }
+
   for at, trip in day.trips {
     invariant adds_up(sum, day.trips[..at].filter(done => includes(done.departure.minute)))
     invariant sum.flows.sum(flow => flow.walked) == 0
@@ -99,14 +108,17 @@ pub fn Tally.going(self, direction: Direction) -> Flow {
 pub fn Tally.rode(self) -> Int { @flows.sum(flow => flow.rode) }
 pub fn Tally.walked(self) -> Int { @flows.sum(flow => flow.walked) }
 pub fn Tally.running_costs(self) -> Int { @trips * trip_cost }
-pub fn Tally.profit(self) -> Int { @fares - @running_costs() }
+pub fn Tally.cargo_kg(self) -> Int { @carried.sum(cargo => cargo.kg) }
+pub fn Tally.fees(self) -> Int { @carried.sum(cargo => cargo.fee()) }
+pub fn Tally.forfeits(self) -> Int { @forfeited.sum(cargo => cargo.forfeit()) }
+pub fn Tally.profit(self) -> Int { @fares + @fees() - @forfeits() - @running_costs() }
 
 // The percentage of the lifting that was done by downhill traffic, and not by the spring's water.
 // Water that the return tank brought back was lifted by that traffic, so it counts in its favor.
 pub fn Tally.balance(self) -> Int {
   claim 0 <= result <= 100
 
-  up_kg = @going(:up).rode_kg
+  up_kg = @going(:up).rode_kg + @cargo_kg()
   if up_kg == 0 { return 0 }
   lifted_kg = up_kg + @margins_kg
   water_kg = (@poured - @returned) * bucket_kg
