@@ -10,10 +10,11 @@
   --panel: light-dark(#fffcf5, #211f1c);
   --rule: light-dark(#e3d8c2, #38342e);
 
-  /* Downhill, uphill and water keep these colors wherever they're shown. */
+  /* Downhill, uphill, water and loads keep these colors wherever they're shown. */
   --down: light-dark(#d9902f, #e0a04a);
   --up: light-dark(#4a8a68, #62a882);
   --water: light-dark(#3d9be0, #4aa6ea);
+  --cargo: light-dark(#7a4fa8, #b896e0);
   --paid: light-dark(#b8402f, #ec7f6c);
 }
 

@@ -1,5 +1,6 @@
 // The game that's being played: what's saved, how far today has got, and the clock that drives it.
 import storage
+import ./rules/cargo { Cargo }
 import ./rules/charter { Goal }
 import ./rules/day { Day }
 import ./rules/edits { Edits, Retraced }
@@ -150,6 +151,14 @@ fn adopt(plan: Timetable) {
 
 // Works are built only before the line opens, so that a day is run with one set of cars.
 pub fn build(work: Work) -> Bool { not @has_opened and @saved.change(it => it.build(work)) }
+
+pub fn set_booked(cargo: Cargo, is_booked: Bool) {
+  if @has_opened { return }
+
+  // If another tab has moved on to another day, the offer that this one shows has lapsed.
+  seen = copy @current.day_number
+  @saved.change(it => if it.day_number == seen { it.set_booked(cargo, is_booked) })
+}
 
 pub fn pause() { @is_playing = false }
 

@@ -1,4 +1,4 @@
-.planner { position: relative; display: grid; grid-template-columns: minmax(0, 1fr); gap: 6px }
+.planner { position: relative; display: grid; grid-template-columns: minmax(0, 1fr); gap: 6px; margin-top: 8px }
 .history { position: absolute; top: -4px; right: -6px; display: flex }
 section:first-of-type .caption { padding-right: 60px }
 

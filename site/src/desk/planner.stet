@@ -3,6 +3,7 @@ import icons { Icon }
 import ../rules/timetable { Hour, Setting, clock_time, hour_count, opening_hour }
 import ../session
 import ./charts { WaterChart, WeightChart }
+import ./harbor { Offers }
 import ./hour_card { HourCard }
 import ./lane { Lane }
 
@@ -15,6 +16,7 @@ table hint(setting: Setting) -> Str {
 }
 
 pub view Planner() {
+  <Offers/>
   <div class="planner">
     <div class="history">
       <button
