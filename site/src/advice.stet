@@ -3,6 +3,7 @@ import ./rules/crowds { Crowd }
 import ./rules/day { Shortage }
 import ./rules/report { Report, Tally }
 import ./rules/timetable { clock_time, hour_count }
+import ./words { dollars }
 
 // Fewer walkers than this, from one crowd in one hour, aren't worth a remark.
 const few_walkers = 3
@@ -10,6 +11,12 @@ const few_walkers = 3
 // Only the hours from `first_hour` on are judged, since the others can't be changed.
 pub fn advice(report: Report, first_hour: Int) -> Text {
   if first_hour >= hour_count { return "That was the last car. Good night." }
+  for hour in first_hour..hour_count {
+    cargo = report.hours[hour].forfeited.first() else continue
+    return "The {cargo.label.lower_ascii()} won’t go at {clock_time(hour * 60)}, and you’ll forfeit "
+      + "{dollars(cargo.forfeit())}. It needs a car in that hour, with enough riders and water going down."
+  }
+
   if first_short_of(:water, report, first_hour) is some(hour) {
     return "The water runs short at {clock_time(hour * 60)}. Cut the downhill fare around then, "
       + "even below zero, and riders will do its work. Or charge more to go up."
@@ -43,7 +50,7 @@ fn first_short_of(shortage: Shortage, report: Report, first_hour: Int) -> Int? {
   first_hour + (try report.hours[first_hour..].find_where(hour => hour.shortages.has(shortage)))
 }
 
-test "a lack of water comes first, then a small tank, full cars and walkers" {
+test "a forfeit comes first, then a lack of water, a small tank, full cars and walkers" {
   var report = Report { whole_day: Tally {}, hours: List.filled(hour_count, Tally {}) }
   report.hours[1].flows[Int(Crowd.fish)].walked = 2
   expect advice(report, 0).starts_with("Few take the stairs")
@@ -57,5 +64,9 @@ test "a lack of water comes first, then a small tank, full cars and walkers" {
   expect advice(report, 2).starts_with("The tank is too small at 12:00.")
   report.hours[9].shortages = [:water]
   expect advice(report, 2).starts_with("The water runs short at 15:00.")
+  report.hours[1].forfeited = [:piano]
+  report.hours[12].forfeited = [:bell]
+  expect advice(report, 1).starts_with("The piano won’t go at 07:00, and you’ll forfeit $4.00.")
+  expect advice(report, 2).starts_with("The church bell won’t go at 18:00")
   expect advice(report, hour_count).starts_with("That was the last car.")
 }

@@ -1,9 +1,10 @@
 // The harbor's heavy loads: today's offers, and what will become of those that are booked.
 import icons { Icon }
 import ../rules/cargo { Cargo }
-import ../rules/timetable { clock_time }
+import ../rules/day { Day }
+import ../rules/timetable { clock_time, hour_count }
 import ../session
-import ../words { kilograms }
+import ../words { buckets, kilograms }
 
 pub view Offers() {
   <section class="offers">
@@ -42,6 +43,46 @@ view Offer(cargo: Cargo) {
     </button>
     <small>"{kilograms(cargo.kg)}, ${cargo.dollars} fee, ${cargo.forfeit() / 100} forfeit"</small>
   </li>
+}
+
+// This goes under the timetable's hours, and lines up with them.
+pub view CargoForecast() {
+  live day = session.rehearsal
+
+  <section class="cargo-forecast" hidden={@day.bookings.cargoes.is_empty()}>
+    <div class="hours">
+      for hour in 0..hour_count {
+        <div>
+          if @day.bookings.at(hour) is some(cargo) {
+            <span
+              class="mark"
+              role="img"
+              aria-label="{cargo.label} booked for {clock_time(hour * 60)}"
+            >
+              <CargoIcon cargo={cargo}/>
+            </span>
+          }
+        </div>
+      }
+    </div>
+    <ul aria-live="polite">
+      for cargo in Cargo.all if @day.bookings.cargoes.has(cargo) {
+        <li class.danger={not @day.has_carried(cargo)}>
+          <CargoIcon cargo={cargo}/>
+          "{cargo.label} {prospect(cargo, @day)}"
+        </li>
+      }
+    </ul>
+  </section>
+}
+
+fn prospect(cargo: Cargo, rehearsal: Day) -> Text {
+  if rehearsal.trips.first_where(trip => trip.cargo == cargo) is some(haul) {
+    return "goes at {clock_time(haul.departure.minute)}, with {buckets(haul.poured)}."
+  }
+
+  short_kg = rehearsal.shortfall(cargo) else return "won’t go: no car is due."
+  "won’t go: {kilograms(short_kg)} short."
 }
 
 view CargoIcon(cargo: Cargo) {

@@ -1,5 +1,5 @@
-import test_tabs { BrowserTab, css, open_tab }
-import ../helpers { almanac, open_game, outlook, play_for }
+import test_tabs { BrowserTab, css, open_tab, wait }
+import ../helpers { almanac, open_game, outlook, play_for, tap_key }
 
 with test_tabs
 
@@ -53,4 +53,77 @@ test "a tab that still shows yesterday's offer doesn't book today's" {
   tab.store(:local, "railway", `{"day_number": 2}`, is_heard: false)
   tab.click("Book the piano")
   expect almanac(tab)[0] == "Day 2" and booked(tab).is_empty()
+}
+
+fn prospects(tab: BrowserTab) -> List<Text> { tab.texts(css(".cargo-forecast li")) }
+
+test "a load's forecast and the operator's warning follow the bars" {
+  tab = open_tab("/")
+  expect prospects(tab).is_empty()
+  tab.click("Book the piano")
+  expect prospects(tab) == ["Piano won’t go: 320 kg short."]
+  tap_key(tab, "Downhill fare at 11:00", "down", 5)
+  expect prospects(tab) == ["Piano won’t go: 53 kg short."]
+  expect tab.has_text(css(".operator"), "The piano won’t go at 11:00, and you’ll forfeit $4.00.")
+  tab.press("down")
+  expect prospects(tab) == ["Piano goes at 11:35, with 26 buckets."]
+  expect not tab.has_text(css(".operator"), "forfeit")
+}
+
+test "booked hours are marked on the timetable" {
+  tab = open_game(`{"booked": ["boiler"]}`)
+  expect tab.count(css(".mark")) == 1 and tab.count(css(".lane .booked")) == 3
+  expect tab.attribute(css(":nth-child(12) > .mark"), "aria-label") == "Boiler booked for 17:00"
+  expect tab.attribute(css(".trips .booked"), "aria-label") == "Trips at 17:00"
+}
+
+test "the forecast says when no car is due" {
+  tab = open_game(`{"day_number": 4}`)
+  tap_key(tab, "Trips at 21:00", "down", 3)
+  expect outlook(tab)[0] == "$24.60"
+  tab.click("Book the church bell")
+  expect prospects(tab) == ["Church bell won’t go: no car is due."] and outlook(tab)[0] == "−$5.40"
+}
+
+fn cash(tab: BrowserTab) -> Int {
+  almanac(tab)[3].replace("$", "").replace(".", "").to_int() else panic("the cash isn't a number")
+}
+
+test "a load whose cars are canceled is forfeited at the end of its hour, and no sooner" {
+  set_time_limit(120s)
+  tab = open_tab("/")
+  tab.click("Book the piano")
+  tap_key(tab, "Downhill fare at 11:00", "down", 6)
+  play_for(tab, 320)
+  tap_key(tab, "Trips at 11:00", "down", 3)
+  expect prospects(tab)[0].ends_with("kg short.") and outlook(tab)[..2] == ["$10.70", "111"]
+  before = cash(tab)
+  tab.click("Resume")
+  while almanac(tab)[2] < "12:00" {
+    expect cash(tab) == before
+    wait(250ms)
+  }
+
+  expect almanac(tab)[2] == "12:00" and cash(tab) == before - 400
+  tab.click("Skip to evening")
+  expect cash(tab) == 3570
+  tab.click("Next morning")
+  expect cash(tab) == 3570
+}
+
+test "on a small phone, the loads' forecast is in sight at every bar, and doesn't move it" {
+  set_time_limit(120s)
+  tab = open_game(`{"booked": ["piano", "boiler", "bell"]}`)
+  tab.resize(360, 740)
+  expect not tab.overflows_horizontally(css("html"))
+  tab.resize(320, 568)
+  expect not tab.overflows_horizontally(css(".desk"))
+  for bar in ["Downhill fare at 11:00", "Uphill fare at 11:00", "Trips at 11:00"] {
+    tab.focus(bar)
+    before = tab.bounding_box(bar)
+    for _ in 0..6 { tab.press("down") }
+    forecast = tab.bounding_box(css(".cargo-forecast"))
+    expect tab.bounding_box(bar) == before and before.y >= 0.0
+    expect before.y + before.height <= forecast.y and forecast.y + forecast.height <= 568.0
+  }
 }

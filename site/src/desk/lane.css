@@ -4,7 +4,9 @@
 .trips { --bar: var(--input); height: 36px }
 
 .zero { position: absolute; inset-inline: 0; border-top: 1px solid var(--input) }
-.hour { position: relative }
+/* The margin keeps a bar that takes the focus clear of the loads' forecast. */
+.hour { position: relative; scroll-margin-bottom: 80px }
+.hour.booked { border-radius: 4px; box-shadow: inset 0 0 0 1px var(--cargo) }
 .hour[aria-readonly="true"] { opacity: 0.4; cursor: not-allowed }
 
 .bar { position: absolute; inset-inline: 12%; border-radius: 3px 3px 0 0; background: var(--bar) }

@@ -3,7 +3,7 @@ import icons { Icon }
 import ../rules/timetable { Hour, Setting, clock_time, hour_count, opening_hour }
 import ../session
 import ./charts { WaterChart, WeightChart }
-import ./harbor { Offers }
+import ./harbor { CargoForecast, Offers }
 import ./hour_card { HourCard }
 import ./lane { Lane }
 
@@ -55,6 +55,7 @@ pub view Planner() {
         </button>
       }
     </div>
+    <CargoForecast/>
     <section><WeightChart report={session.forecast} chosen={edit @chosen}/></section>
     <section><WaterChart day={session.rehearsal} report={session.forecast}/></section>
     <HourCard hour={@chosen}/>
