@@ -5,6 +5,7 @@
 
 .down { --fill: var(--down) }
 .up { --fill: var(--up) }
+.cargo { --fill: var(--cargo) }
 .water { --fill: var(--water) }
 .dry { --fill: color-mix(in srgb, var(--paid) 24%, transparent) }
 .walked { --fill: repeating-linear-gradient(135deg, var(--rule) 0 2px, transparent 2px 4px) }

@@ -14,6 +14,7 @@ pub view WeightChart(report: Report, edit chosen: Hour) {
     <h3>"Weight on the cable"</h3>
     <small class="key down">"Down"</small>
     <small class="key up">"Up"</small>
+    if report.whole_day.cargo_kg() > 0 { <small class="key cargo">"Loads"</small> }
     <small class="key water">"Water"</small>
     <small class="key walked">"Lost to the stairs"</small>
   </div>
@@ -27,7 +28,7 @@ pub view WeightChart(report: Report, edit chosen: Hour) {
         on.click={@chosen = hour}
       >
         <Stack class="down" flow={tally.going(:down)} buckets={tally.poured} full_kg={@tallest_kg}/>
-        <Stack class="up" flow={tally.going(:up)} buckets={tally.returned} full_kg={@tallest_kg}/>
+        <Stack class="up" flow={tally.going(:up)} cargo_kg={tally.cargo_kg()} buckets={tally.returned} full_kg={@tallest_kg}/>
       </div>
     }
   </div>
@@ -37,13 +38,14 @@ fn heaviest_kg(tally: Tally) -> Int {
   (down, up) = (tally.going(:down), tally.going(:up))
   max(
     down.rode_kg + down.walked_kg + tally.poured * bucket_kg,
-    up.rode_kg + up.walked_kg + tally.returned * bucket_kg,
+    up.rode_kg + tally.cargo_kg() + up.walked_kg + tally.returned * bucket_kg,
   )
 }
 
-view Stack(flow: Flow, buckets: Int, full_kg: Int, ...div) {
+view Stack(flow: Flow, buckets: Int, full_kg: Int, cargo_kg: Int = 0, ...div) {
   <div class="weight" ...>
     <div class="rode" style.height="{percent(flow.rode_kg, full_kg)}%"></div>
+    <div class="cargo" style.height="{percent(cargo_kg, full_kg)}%"></div>
     <div class="water" style.height="{percent(buckets * bucket_kg, full_kg)}%"></div>
     <div class="walked" style.height="{percent(flow.walked_kg, full_kg)}%"></div>
   </div>

@@ -1,8 +1,10 @@
 // The day's books, which are shown at closing time.
 import widgets/dialog
+import ../rules/cargo { Cargo }
 import ../rules/charter { Goal }
 import ../rules/report { Report }
-import ../rules/weather { weather_on }
+import ../rules/timetable { clock_time }
+import ../rules/weather { DayNumber, weather_on }
 import ../session { Evening }
 import ../words { buckets, dollars }
 import ./masthead { WeatherIcon }
@@ -31,6 +33,8 @@ pub view EveningReport(evening: Evening) {
     </dl>
     <dl>
       <Line label="Fares, less what you paid riders" amount={dollars(@figures.fares)}/>
+      if @figures.fees() > 0 { <Line label="Fees for loads carried" amount={dollars(@figures.fees())}/> }
+      if @figures.forfeits() > 0 { <Line label="Forfeits for loads left" amount={dollars(-@figures.forfeits())}/> }
       <Line
         label="Running {@figures.trips.with_noun("trip", "trips")}"
         amount={dollars(-@figures.running_costs())}
@@ -44,8 +48,13 @@ pub view EveningReport(evening: Evening) {
       <WeatherIcon weather={@tomorrow}/>
       "Tomorrow: {@tomorrow.label}. The spring will give {buckets(@tomorrow.spring)} an hour."
     </p>
+    <p class="tomorrow">"Tomorrow’s loads: {offers_on(evening.morning.day_number + 1)}."</p>
     <button class="primary" autofocus on.click={session.back_to_morning()}>"Next morning"</button>
   </dialog.AlertDialog>
+}
+
+fn offers_on(day: DayNumber) -> Text {
+  Cargo.all.map(cargo => "{cargo.label.lower_ascii()} at {clock_time(cargo.hour_on(day) * 60)}").join(", ")
 }
 
 view Finale(days: Int) {

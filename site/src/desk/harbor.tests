@@ -127,3 +127,34 @@ test "on a small phone, the loads' forecast is in sight at every bar, and doesn'
     expect before.y + before.height <= forecast.y and forecast.y + forecast.height <= 568.0
   }
 }
+
+test "a carried load is on the scales, in the ledger and in the evening's books" {
+  set_time_limit(120s)
+  tab = open_tab("/")
+  tab.click("Book the piano")
+  tap_key(tab, "Downhill fare at 11:00", "down", 6)
+  play_for(tab, 336)
+  expect tab.texts(css(".beam p")) == ["409 kg + 26 buckets", "Piano, 800 kg + margin"]
+  tab.click("Ledger")
+  expect tab.texts(css(".trips-run td"))[..7]
+    == ["11:35", "409 kg", "26", "Piano, 800 kg", "4", "−$0.60", "11:15"]
+  tab.click("Skip to evening")
+  expect tab.texts(css("dialog dd"))
+    == ["117", "312", "274 buckets", "44%", "$22.80", "$8.00", "−$10.50", "$20.30"]
+  expect tab.texts(css("dialog dt"))[5..7] == ["Fees for loads carried", "Running 35 trips"]
+  expect tab.is_visible("Tomorrow’s loads: piano at 16:00, boiler at 06:00, church bell at 11:00.")
+  tab.click("Next morning")
+  expect tab.texts(css(".past-days td")) == ["1", "117", "312", "44%", "$20.30", "Piano"]
+  tab.click("Timetable")
+  expect cash(tab) == 4530 and booked(tab).is_empty() and prospects(tab).is_empty()
+}
+
+test "the last hour's forfeit is in that hour's profit and the evening's books" {
+  tab = open_game(`{"day_number": 4, "booked": ["bell"]}`)
+  tap_key(tab, "Trips at 21:00", "down", 3)
+  tab.click("Look at 21:00")
+  expect tab.texts(css(".hour-card header small")) == ["0 buckets poured, −$30.00 profit"]
+  tab.click("Skip to evening")
+  expect tab.texts(css("dialog dl > div > *"))[10..12] == ["Forfeits for loads left", "−$30.00"]
+  expect tab.texts(css("dialog .total dd")) == ["−$5.40"] and cash(tab) == 1960
+}

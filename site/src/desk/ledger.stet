@@ -1,14 +1,23 @@
 // The books: today's trips so far, and the days gone by.
 import fields
 import extra/data_table { column }
+import ../rules/cargo { Cargo }
 import ../rules/riders { total_kg }
 import ../rules/timetable { clock_time }
 import ../rules/trips { Trip }
 import ../session
-import ../words { dollars, kilograms }
+import ../words { burden, dollars, kilograms }
 
 // `buckets` is negative for a trip that brought water back.
-data TripRow { time: Text, down_kg: Int, buckets: Int, up_kg: Int, riders: Int, fares: Int }
+data TripRow {
+  time: Text,
+  down_kg: Int,
+  buckets: Int,
+  up_kg: Int,
+  cargo: Cargo?,
+  riders: Int,
+  fares: Int,
+}
 
 TripRow is fields.Fields
 
@@ -17,7 +26,8 @@ fn trip_row(trip: Trip) -> TripRow {
     time: clock_time(trip.departure.minute),
     down_kg: total_kg(trip.down),
     buckets: trip.poured - trip.returned,
-    up_kg: total_kg(trip.up),
+    up_kg: trip.up_kg(),
+    cargo: trip.cargo,
     riders: trip.riders(),
     fares: trip.fares(),
   }
@@ -51,7 +61,7 @@ view Trips() {
     view cell(row, field) {
       match field {
         "down_kg" => "{kilograms(row.down_kg)}"
-        "up_kg" => "{kilograms(row.up_kg)}"
+        "up_kg" => "{burden(row.up_kg, row.cargo)}"
         "buckets" => if row.buckets < 0 { "{-row.buckets} back" } else { "{row.buckets}" }
         "fares" => "{dollars(row.fares)}"
         else => "{@table.cell_text(row, field)}"
@@ -68,6 +78,7 @@ view PastDays() {
     column("walked", "Walked", numeric: true),
     column("balance", "Balance", numeric: true),
     column("profit", "Profit", numeric: true),
+    column("carried", "Loads"),
   ]
   live rows = session.current.history.reversed()
   live table = data_table.table(@rows, row => "{row.number}", @columns)
@@ -84,6 +95,11 @@ view PastDays() {
         "walked" => "{row.walked.with_commas()}"
         "balance" => "{row.balance}%"
         "profit" => "{dollars(row.profit)}"
+        "carried" => if row.carried.is_empty() {
+          "None"
+        } else {
+          "{row.carried.map(cargo => cargo.label).join(", ")}"
+        }
         else => "{@table.cell_text(row, field)}"
       }
     }

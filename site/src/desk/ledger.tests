@@ -1,6 +1,6 @@
 import json
 import test_tabs { BrowserTab, css, open_tab, wait }
-import ../helpers { almanac, play_for }
+import ../helpers { almanac, open_game, play_for }
 import ../rules/game { Game, PastDay }
 
 with test_tabs
@@ -18,7 +18,7 @@ test "the ledger lists the trips that have left, and then the day" {
   ]
   tab.click("Skip to evening")
   tab.click("Next morning")
-  expect tab.texts(css(".past-days td")) == ["1", "106", "323", "37%", "$13.65"]
+  expect tab.texts(css(".past-days td")) == ["1", "106", "323", "37%", "$13.65", "None"]
 }
 
 test "ten rows to a page doesn't hide the next day's early trips" {
@@ -86,4 +86,13 @@ test "every row of both tables can be reached, whatever the page size and the nu
     expect read_all(tab, ".trips-run") == times.reversed()
     expect read_all(tab, ".past-days") == List.filled_by(size, day => "{size - day}")
   }
+}
+
+test "a past day lists its loads, and one from an older save has none" {
+  figures = `"rode": 1, "walked": 2, "balance": 3, "profit": 4`
+  days =
+    "\{\"number\": 1, {figures}}, \{\"number\": 2, {figures}, \"carried\": [\"piano\", \"bell\"]}"
+  tab = open_game("\{\"history\": [{days}]}")
+  tab.click("Ledger")
+  expect tab.texts(css(".past-days td:last-child")) == ["Piano, Church bell", "None"]
 }

@@ -68,3 +68,19 @@ test "a full reservoir isn't blamed for a tank that's too small" {
   expect tab.count(css(".dry")) == 0
   expect tab.has_text(css(".operator"), "The tank is too small at 06:00.")
 }
+
+fn percent_high(tab: BrowserTab, part: Str) -> F64 {
+  style = tab.attribute(css(".pair:nth-child(6) {part}"), "style") else ""
+  style.replace("height: ", "").replace("%;", "").to_float() else panic("no height")
+}
+
+// The 11:55 is the hour's only car, and lifts the piano's 800 kg with 920 kg of water.
+test "a load is in its hour's uphill bar only if it's carried" {
+  tab = open_game(`{"booked": ["piano"], "built": ["long_cars"]}`)
+  tap_key(tab, "Downhill fare at 11:00", "up", 11)
+  tap_key(tab, "Trips at 11:00", "down", 2)
+  ratio = percent_high(tab, ".up .cargo") / percent_high(tab, ".down .water")
+  expect ratio.is_near(800.0 / 920.0, 0.01)
+  tab.press("down")
+  expect percent_high(tab, ".up .cargo") == 0.0
+}

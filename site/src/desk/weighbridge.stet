@@ -4,7 +4,7 @@ import ../rules/riders { total_kg }
 import ../rules/timetable { clock_time }
 import ../rules/trips { Trip }
 import ../session
-import ../words { buckets, kilograms }
+import ../words { buckets, burden, kilograms }
 
 pub view Weighbridge() {
   <section class="weighbridge">
@@ -20,7 +20,7 @@ pub view Weighbridge() {
 
 view Scales(title: Str, trip: Trip) {
   live down_kg = total_kg(trip.down)
-  live up_kg = total_kg(trip.up)
+  live up_kg = trip.up_kg()
 
   // The descending car is never the lighter, so it sets the scale.
   live full_kg = @down_kg + trip.poured * bucket_kg
@@ -43,7 +43,7 @@ view Scales(title: Str, trip: Trip) {
       <Load class="margin" kg={trip.margin_kg} full_kg={@full_kg}/>
     </div>
     <p>
-      "{kilograms(@up_kg)} + "
+      "{burden(@up_kg, trip.cargo)} + "
       if trip.returned > 0 { "{buckets(trip.returned)} + " }
       "margin"
     </p>

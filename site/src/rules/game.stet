@@ -16,7 +16,7 @@ import ./works { Work }
 const night_hours = 24 - hour_count
 const days_remembered = 100
 
-pub data PastDay is Json { number: DayNumber, rode: Int, walked: Int, balance: Int, profit: Int }
+pub data PastDay is Json { number: DayNumber, rode: Int, walked: Int, balance: Int, profit: Int, carried: List<Cargo> = [] }
 
 pub PastDay is fields.Fields
 
@@ -156,6 +156,7 @@ pub fn Game.end_day(edit self, day: Day) -> List<Goal> {
     walked: figures.walked(),
     balance: figures.balance(),
     profit: day.profit(),
+    carried: figures.carried,
   })
 
   if @history.size > days_remembered { @history.remove(0) }

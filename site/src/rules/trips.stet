@@ -172,3 +172,6 @@ pub fn Trip.fares(self) -> Int {
 }
 
 pub fn Trip.riders(self) -> Int { @down.size + @up.size }
+
+// What went up, other than water.
+pub fn Trip.up_kg(self) -> Int { total_kg(@up) + (@cargo?.kg else 0) }
