@@ -1,7 +1,7 @@
 // The council's goals, each measured against today's forecast.
 import ../rules/charter { Goal, Target }
 import ../session
-import ../words { signed }
+import ../words { run_so_far, signed }
 
 table request(goal: Goal) -> Str {
   :custom   => "Too many take the stairs. Find fares and a timetable that suit them."
@@ -10,6 +10,7 @@ table request(goal: Goal) -> Str {
   :dividend => "The shareholders would like to see something for their money."
   :crowds   => "Build attractions, and give the regulars time to come."
   :harmony  => "With a return tank, the morning’s bread can haul up the water for the evening."
+  :haulage  => "Carry the piano, the boiler and the church bell on three days running."
 }
 
 pub view NextGoal() {
@@ -24,7 +25,9 @@ pub view NextGoal() {
 }
 
 pub view Charter() {
-  <p class="muted">"Meet a goal within one day, in any order, and the council pays a grant."</p>
+  <p class="muted">
+    "Meet the goals in any order, and the council pays a grant for each. All but the last are met within one day."
+  </p>
   <ol class="charter">
     for goal in Goal.all { <li><GoalCard goal={goal}/></li> }
   </ol>
@@ -38,7 +41,7 @@ view GoalCard(goal: Goal) {
     <h3>"Goal {Int(goal) + 1}: {goal.title}"</h3>
     if @is_won {
       <span class="badge success">"Done"</span>
-    } else if goal.is_met_by(@figures) {
+    } else if goal.is_met_by(@figures, session.current.run) {
       <span class="badge success">"${goal.dollars} due tonight"</span>
     } else {
       <span class="badge">"${goal.dollars} grant"</span>
@@ -46,8 +49,11 @@ view GoalCard(goal: Goal) {
   </header>
   if not @is_won {
     <p>{request(goal)}</p>
+    if goal == :haulage { <p class="run">{run_so_far(session.current.run)}</p> }
     <div class="targets">
-      for target in goal.targets(@figures) key target.unit { <Progress target={target}/> }
+      for target in goal.targets(@figures, session.current.run) key target.unit {
+        <Progress target={target}/>
+      }
     </div>
   }
 }

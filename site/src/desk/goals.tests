@@ -1,6 +1,6 @@
 import json
 import random
-import test_tabs { css, open_tab }
+import test_tabs { BrowserTab, css, open_tab }
 import ../helpers { almanac, open_game }
 import ../rules/timetable { Service, Timetable, hour_count }
 import ../rules/works { Work }
@@ -18,9 +18,17 @@ test "each goal is measured against the forecast" {
   expect tab.texts(css(".next-goal small")) == ["106 of 220 riders"]
   tab.click("Goals")
   expect tab.texts(css(".charter small")) == [
-    "106 of 220 riders", "0 of 15 loads of stone", "106 of 400 riders", "37 of 75 percent balance",
-    "13 of 100 dollars of profit", "106 of 1,000 riders", "26 of 120 bread carts",
-    "8 of 200 sightseers", "37 of 90 percent balance",
+    "106 of 220 riders",
+    "0 of 15 loads of stone",
+    "106 of 400 riders",
+    "37 of 75 percent balance",
+    "13 of 100 dollars of profit",
+    "106 of 1,000 riders",
+    "26 of 120 bread carts",
+    "8 of 200 sightseers",
+    "37 of 90 percent balance",
+    "0 of 3 loads today",
+    "0 of 3 days running by tonight",
   ]
 }
 
@@ -39,7 +47,7 @@ test "goals that are met pay their grants, and the next one takes their place" {
 }
 
 test "the last goal is celebrated once, and the game goes on" {
-  met = `["custom", "thrift", "dividend", "crowds", "harmony"]`
+  met = `["custom", "thrift", "dividend", "crowds", "harmony", "haulage"]`
   tab = open_game("\{\"goals_met\": {met}, \"timetable\": {generous()}}")
   tab.click("Skip to evening")
   expect tab.has_text(css(".finale"), "You met every goal in 1 day.")
@@ -72,4 +80,43 @@ test "a save that repeats its goals and works plays as one that doesn't" {
   works = Work.all.filter(_ => dice.below(4) == 0)
   repeated_goals = goals.flat_map(goal => List.filled(1 + dice.below(2), goal))
   expect evening_after(repeated_goals, works + works) == evening_after(goals, works)
+}
+
+// A save from before there were loads, with six goals met and the weight to lift anything.
+fn old_winner() -> BrowserTab {
+  strengths = List.filled_by(192, slot => if slot / 16 == 3 { 300 } else { 0 })
+  plan = Timetable {
+    hours: List.filled(hour_count, Service { down_fare: -25, up_fare: 70, trips: 2 }),
+  }
+
+  open_game(
+    `{"day_number": 30, "cash": 100000, "water": 900, "built": ["saloon_cars", "mill_pond", "return_tank"], `
+      + `"goals_met": ["custom", "ballast", "thrift", "dividend", "crowds", "harmony"], `
+      + "\"habits\": \{\"strengths\": {json.encode(strengths)}}, \"timetable\": {json.encode(plan)}}"
+  )
+}
+
+fn cents_in(amount: Str) -> Int {
+  amount.replace("−", "-").replace("$", "").replace(",", "").replace(".", "").to_int()
+    else panic("that isn't money")
+}
+
+test "the third full day running pays $200 once, and brings an old winner's finale" {
+  set_time_limit(120s)
+  tab = old_winner()
+  expect tab.texts(css(".next-goal :is(h3, .run)"))
+    == ["Goal 7: Haul for the harbor", "Run so far: none."]
+  for run in [1, 2, 0, 1, 2, 3, 4] {
+    tab.click("Book the piano")
+    tab.click("Book the church bell")
+    if run > 0 { tab.click("Book the boiler") }
+    expect tab.is_visible("$200 due tonight") == (run == 3)
+    tab.click("Skip to evening")
+    expect tab.count(css(".finale")) == Int(run == 3)
+    before_grants = cents_in(almanac(tab)[3])
+    tab.reload()
+    expect cents_in(almanac(tab)[3]) - before_grants == if run == 3 { 20_000 } else { 0 }
+    expect tab.texts(css(".run"))[0]
+      .starts_with(if run == 0 { "Run so far: none" } else { "Run so far: {run} day" })
+  }
 }

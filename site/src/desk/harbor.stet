@@ -4,7 +4,7 @@ import ../rules/cargo { Cargo }
 import ../rules/day { Day }
 import ../rules/timetable { clock_time, hour_count }
 import ../session
-import ../words { buckets, kilograms }
+import ../words { buckets, kilograms, run_so_far }
 
 pub view Offers() {
   <section class="offers">
@@ -17,6 +17,7 @@ pub view Offers() {
           "Book before you open the line."
         }
       </small>
+      if session.current.run > 0 { <small class="run">{run_so_far(session.current.run)}</small> }
     </div>
     <ul>
       for cargo in Cargo.all { <Offer cargo={cargo}/> }

@@ -9,7 +9,7 @@ fn day_of(riders: [(Crowd, Size)], balance: Int = 0, fares: Int = 0) -> Tally {
   day
 }
 
-fn goals_met_by(day: Tally) -> List<Goal> { Goal.all.filter(goal => goal.is_met_by(day)) }
+fn goals_met_by(day: Tally) -> List<Goal> { Goal.all.filter(goal => goal.is_met_by(day, 0)) }
 
 test "riders count toward a goal from exactly its number, and walkers don't" {
   expect goals_met_by(day_of([(:dockers, 200), (:baskets, 19)])) == []
@@ -24,9 +24,9 @@ test "only stone is ballast" {
 }
 
 test "sparing the spring takes both the riders and the balance" {
-  expect Goal.thrift.is_met_by(day_of([(:dockers, 400)], balance: 75))
-  expect not Goal.thrift.is_met_by(day_of([(:dockers, 399)], balance: 100))
-  expect not Goal.thrift.is_met_by(day_of([(:dockers, 900)], balance: 74))
+  expect Goal.thrift.is_met_by(day_of([(:dockers, 400)], balance: 75), 0)
+  expect not Goal.thrift.is_met_by(day_of([(:dockers, 399)], balance: 100), 0)
+  expect not Goal.thrift.is_met_by(day_of([(:dockers, 900)], balance: 74), 0)
 }
 
 test "a dividend is $100 after the cars are paid for, to the cent" {
@@ -38,7 +38,15 @@ test "a dividend is $100 after the cars are paid for, to the cent" {
 test "the last goal takes all three of its targets" {
   (bread, sightseers, balance) = (each(119, 120), each(199, 200), each(89, 90))
   day = day_of([(:bread, bread), (:sightseers, sightseers), (:fish, 500)], balance)
-  expect Goal.harmony.is_met_by(day) == ((bread, sightseers, balance) == (120, 200, 90))
+  expect Goal.harmony.is_met_by(day, 0) == ((bread, sightseers, balance) == (120, 200, 90))
 }
 
 test "a day on which nothing moves meets no goal" { expect goals_met_by(Tally {}) == [] }
+
+test "hauling takes all three loads today, after two such days" {
+  run = each(0..4)
+  expect Goal.haulage.is_met_by(Tally { carried: [:piano, :boiler, :bell] }, run) == (run >= 2)
+  missing = each(Cargo.all)
+  two = Tally { carried: Cargo.all.filter(cargo => cargo != missing), forfeited: [missing] }
+  expect not Goal.haulage.is_met_by(two, run) and run_after(two, run) == 0
+}

@@ -2,7 +2,7 @@
 import fields
 import json { Json }
 import ./cargo { Bookings, Cargo }
-import ./charter { Goal }
+import ./charter { Goal, run_after }
 import ./crowds { Crowd }
 import ./day { Day }
 import ./habits { Habits }
@@ -16,7 +16,14 @@ import ./works { Work }
 const night_hours = 24 - hour_count
 const days_remembered = 100
 
-pub data PastDay is Json { number: DayNumber, rode: Int, walked: Int, balance: Int, profit: Int, carried: List<Cargo> = [] }
+pub data PastDay is Json {
+  number: DayNumber,
+  rode: Int,
+  walked: Int,
+  balance: Int,
+  profit: Int,
+  carried: List<Cargo> = [],
+}
 
 pub PastDay is fields.Fields
 
@@ -31,6 +38,8 @@ pub type Game {
   pub readonly history: List<PastDay> = [],
   pub timetable: Timetable = Timetable(),
   pub readonly booked: List<Cargo> = [],
+  // The days in a row, up to yesterday, on which every load was carried.
+  pub readonly run: Int = 0,
 }
 
 pub Game is Json
@@ -115,11 +124,16 @@ pub fn Game.end_day(edit self, day: Day) -> List<Goal> {
 
   // A goal is paid for just once, on the first night that it's met.
   claim every goal: Goal {
-    spec is_due = goal.is_met_by(Report(day).whole_day) and not (old @goals_met).has(goal)
+    spec is_due = goal.is_met_by(Report(day).whole_day, old @run) and not (old @goals_met).has(goal)
     result.count_of(goal) == Int(is_due)
   }
 
   claim every goal in result { not (old @goals_met).has(goal) }
+
+  // The run grows on a day that carries every load, and any other day ends it.
+  spec is_full_day = every cargo: Cargo { day.has_carried(cargo) }
+  claim @run == if is_full_day { old @run + 1 } else { 0 }
+  claim result.has(:haulage) == (@run >= 3 and not (old @goals_met).has(:haulage))
 
   // The day's own spring runs on for eight hours, and what would pass the brim is lost for good.
   claim @water == min(day.water.level + 8 * day.spring, day.water.capacity)
@@ -144,8 +158,9 @@ pub fn Game.end_day(edit self, day: Day) -> List<Goal> {
 
   report = Report(day)
   figures = report.whole_day
-  met = Goal.all.filter(goal => not @goals_met.has(goal) and goal.is_met_by(figures))
+  met = Goal.all.filter(goal => not @goals_met.has(goal) and goal.is_met_by(figures, @run))
   @goals_met += met
+  @run = run_after(figures, @run)
   @cash += day.profit() + met.sum(goal => goal.grant())
   @habits = @habits.overnight((crowd, hour) => report.rode(crowd, hour))
   @water = min(day.water.level + night_hours * @weather().spring, day.water.capacity)

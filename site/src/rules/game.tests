@@ -74,7 +74,7 @@ test "a game reads back as it was saved" {
 }
 
 // This guards the tuning: a change to a price or a crowd mustn't put the end out of reach.
-test "one good timetable meets the whole charter within a month, and the books add up" {
+test "one good timetable meets six goals in a month, bookings meet the last, and the books add up" {
   down_fares = [15, 15, 10, 10, 5, 0, 0, -10, -10, -10, -10, -15, 0, -10, -10, -5]
   up_fares = [65, 45, 50, 45, 40, 40, 40, 45, 45, 45, 45, 40, 55, 55, 55, 55]
   shopping_list: List<Work> = [
@@ -95,11 +95,27 @@ test "one good timetable meets the whole charter within a month, and the books a
     _ = play_day(edit game)
   }
 
-  expect Goal.all.filter(goal => not game.goals_met.has(goal)) == []
+  expect Goal.all.filter(goal => not game.goals_met.has(goal)) == [:haulage]
 
   // The six grants come to $485, and the thirteen works to $1,535.
   expect game.goals_met.size == 6 and game.built.size == 13
   expect game.cash == 2500 + game.history.sum(day => day.profit) + 48_500 - 153_500
+
+  // The player buys weight in each load's hour, and then puts the fares back.
+  usual = copy game.timetable
+  for _ in 0..16 {
+    for cargo in Cargo.all {
+      game.set_booked(cargo, true)
+      game.timetable.set(:down_fare, cargo.hour_on(game.day_number), -25)
+      game.timetable.set(:trips, cargo.hour_on(game.day_number), 2)
+    }
+
+    _ = play_day(edit game)
+    game.timetable = usual
+  }
+
+  expect game.goals_met.size == 7
+  expect game.cash == 2500 + game.history.sum(day => day.profit) + 68_500 - 153_500
 }
 
 test "a day of any size is followed by the next, which can be saved" {
