@@ -58,6 +58,9 @@
 
 /* Riders are only half dimmed at night, so that they can still be told apart. */
 .scene .coat { fill: color-mix(in oklab, var(--coat), #fff calc(var(--night) / 5)) }
+.scene .cargo-piano { --coat: #3b2a3f }
+.scene .cargo-boiler { --coat: #c2622d }
+.scene .cargo-bell { --coat: #e0a81e }
 .scene .skin { fill: #e9b88f }
 
 .scene text { text-anchor: middle; font-weight: 700 }

@@ -23,7 +23,11 @@ pub fn burden(kg: Int, cargo: Cargo?) -> Text {
 pub fn buckets(count: Int) -> Text { count.with_noun("bucket", "buckets") }
 
 pub fn run_so_far(days: Int) -> Text {
-  if days == 0 { "Run so far: none." } else { "Run so far: {days.with_noun("day", "days")} with all three loads." }
+  if days == 0 {
+    "Run so far: none."
+  } else {
+    "Run so far: {days.with_noun("day", "days")} with all three loads."
+  }
 }
 
 expect [123_456, 5, 0, -40].map(dollars) == ["$1,234.56", "$0.05", "$0.00", "−$0.40"]

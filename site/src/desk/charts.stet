@@ -28,7 +28,13 @@ pub view WeightChart(report: Report, edit chosen: Hour) {
         on.click={@chosen = hour}
       >
         <Stack class="down" flow={tally.going(:down)} buckets={tally.poured} full_kg={@tallest_kg}/>
-        <Stack class="up" flow={tally.going(:up)} cargo_kg={tally.cargo_kg()} buckets={tally.returned} full_kg={@tallest_kg}/>
+        <Stack
+          class="up"
+          flow={tally.going(:up)}
+          cargo_kg={tally.cargo_kg()}
+          buckets={tally.returned}
+          full_kg={@tallest_kg}
+        />
       </div>
     }
   </div>

@@ -33,8 +33,12 @@ pub view EveningReport(evening: Evening) {
     </dl>
     <dl>
       <Line label="Fares, less what you paid riders" amount={dollars(@figures.fares)}/>
-      if @figures.fees() > 0 { <Line label="Fees for loads carried" amount={dollars(@figures.fees())}/> }
-      if @figures.forfeits() > 0 { <Line label="Forfeits for loads left" amount={dollars(-@figures.forfeits())}/> }
+      if @figures.fees() > 0 {
+        <Line label="Fees for loads carried" amount={dollars(@figures.fees())}/>
+      }
+      if @figures.forfeits() > 0 {
+        <Line label="Forfeits for loads left" amount={dollars(-@figures.forfeits())}/>
+      }
       <Line
         label="Running {@figures.trips.with_noun("trip", "trips")}"
         amount={dollars(-@figures.running_costs())}
@@ -54,7 +58,9 @@ pub view EveningReport(evening: Evening) {
 }
 
 fn offers_on(day: DayNumber) -> Text {
-  Cargo.all.map(cargo => "{cargo.label.lower_ascii()} at {clock_time(cargo.hour_on(day) * 60)}").join(", ")
+  Cargo.all
+    .map(cargo => "{cargo.label.lower_ascii()} at {clock_time(cargo.hour_on(day) * 60)}")
+    .join(", ")
 }
 
 view Finale(days: Int) {

@@ -2,6 +2,7 @@
 import widgets/dialog
 import widgets/shortcuts
 import ../rules/balance { bucket_kg }
+import ../rules/charter { Goal }
 import ../rules/weather { Weather }
 import ../session
 
@@ -50,6 +51,20 @@ pub view Handbook(on.close) {
       "Day and night, it gives {Weather.fair.spring} buckets an hour, or {Weather.rain.spring} in "
       "rain and {Weather.heat.spring} in heat. Heat brings out the pleasure-seekers. Rain keeps "
       "half of them in, but raises every limit by {Weather.rain.patience}¢."
+    </p>
+    <p>
+      <strong>"Heavy loads pay well. "</strong>
+      "Each day the harbor offers a piano, a boiler and a church bell, each for one hour, which is "
+      "five hours later the next day. Book or cancel for free until you open the line, for that day "
+      "alone. A load goes on its hour’s first car that can lift it, so buy weight going down then. "
+      "It fills the rising car, and riders wait for the next or walk."
+    </p>
+    <p>
+      <strong>"A booking is a promise. "</strong>
+      "You earn the fee as the load leaves, and forfeit half of it if the load is still there when "
+      "its hour ends. The forecast under the bars says when it will go, or how far short the hour’s "
+      "best car is, water included. A load counts toward balance, but isn’t a rider. Carry all "
+      "three on three days running, and the council grants ${Goal.haulage.dollars}."
     </p>
     <p>
       <strong>"The forecast is exact, "</strong>

@@ -37,3 +37,9 @@ test "the keys undo and redo" {
   tab.press("ctrl+shift+z")
   expect outlook(tab) == changed
 }
+
+test "the handbook explains heavy loads" {
+  tab = open_tab("/")
+  tab.press("?")
+  expect tab.screen().contains("three days running, and the council grants $200.")
+}

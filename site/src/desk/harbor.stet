@@ -17,7 +17,9 @@ pub view Offers() {
           "Book before you open the line."
         }
       </small>
-      if session.current.run > 0 { <small class="run">{run_so_far(session.current.run)}</small> }
+      if session.current.run > 0 {
+        <small class="run">{run_so_far(session.current.run)}</small>
+      }
     </div>
     <ul>
       for cargo in Cargo.all { <Offer cargo={cargo}/> }

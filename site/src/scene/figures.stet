@@ -1,4 +1,5 @@
-// The people and carts. Each stands on the origin, and gets its color from its crowd's class.
+// The people, carts and loads. Each stands on the origin, and gets its color from its class.
+import ../rules/cargo { Cargo }
 import ../rules/crowds { Crowd }
 import ../rules/day { Day }
 import ../rules/riders { Rider }
@@ -31,6 +32,30 @@ view Cart(load: Str) {
   <path class="coat" d={load}/>
   <path class="timber" d="M-8-7h16v3h-16z"/>
   <circle class="timber" cy="-3" r="3"/>
+}
+
+pub view CargoFigure(cargo: Cargo, ...g) {
+  <g class="cargo-{cargo.name}" ...>
+    match cargo {
+      :piano => {
+        <path class="coat" d="M-14-3v-23h-1v-3h30v3h-1v23z"/>
+        <path class="wall" d="M-15-16h30v5h-30zM-4-25h8v7h-8z"/>
+        for x in [-12, -8, -1, 3, 7] { <path class="coat" d="M{x}-16h2v3h-2z"/> }
+      }
+      :boiler => {
+        <path class="slate" d="M6-20v-9h6v9zM-9-20a4 5 0 0 1 8 0z"/>
+        <rect class="coat" x="-18" y="-21" width="36" height="18" rx="7"/>
+        <path class="slate" d="M-11-21h2v18h-2zm20 0h2v18h-2z"/>
+        <circle class="wall" cy="-12" r="3.5"/>
+      }
+      :bell => {
+        <path class="timber" d="M-3-30h6v6h-6zM-2-7h4v4h-4z"/>
+        <path class="coat" d="M-15-5q6-5 6-12a9 9 0 0 1 18 0q0 7 6 12z"/>
+        <path class="timber" d="M-11-10h22v1h-22z"/>
+      }
+    }
+    <path class="timber" d="M-17-3h34v3h-34z"/>
+  </g>
 }
 
 // `step` is the distance from each rider to the one behind.

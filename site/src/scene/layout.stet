@@ -1,4 +1,5 @@
 // Where things are in the picture, which is 800 wide and 560 high.
+import ../rules/cargo { Cargo }
 import ../rules/day { Day }
 import ../rules/riders { Rider, Walker }
 import ../rules/timetable { trip_minutes }
@@ -50,6 +51,7 @@ pub fn on_track(car: Car, height: F64) -> Point {
 pub data Pose {
   height: F64,
   riders: List<Rider> = [],
+  cargo: Cargo? = none,
   buckets: F64 = 0.0,
   is_filling: Bool = false,
 }
@@ -73,6 +75,7 @@ pub fn pose(car: Car, day: Day, clock: F64) -> Pose {
   Pose {
     height: if ends_at_top { traveled } else { 1.0 - traveled },
     riders: if ends_at_top { trip.up } else { trip.down },
+    cargo: if ends_at_top { trip.cargo } else { none },
     buckets: F64(buckets) * filled,
     is_filling: buckets > 0 and filled < 1.0,
   }

@@ -2,13 +2,15 @@
 import ../rules/day { Day }
 import ../rules/reservoir { Reservoir }
 import ../rules/trips { Rig }
-import ./figures { Figure, Queue }
+import ./figures { CargoFigure, Figure, Queue }
 import ./layout { Car, Pose, foot, on_track, pose, slope, top, trip_under_way }
 
 // The rails run on below the lower platform, for the tank that hangs under a car.
 const rail_start = -0.3
 
 pub view Railway(day: Day, clock: F64) {
+  live waiting = day.cargo_waiting(clock.floor().to_int_clamped() / 60)
+
   <Platforms/>
   <Waterworks water={day.water}/>
   for car in Car.all { <path class="track-bed" d={rail(car, from: rail_start)}/> }
@@ -19,7 +21,17 @@ pub view Railway(day: Day, clock: F64) {
     <Carriage car={car} rig={day.rig} pose={pose(car, day, clock)}/>
   }
   <Queue class="top-queue" riders={day.top} step={13} transform="translate(600 {top.y})"/>
-  <Queue class="foot-queue" riders={day.foot} step={-12} transform="translate(172 {foot.y})"/>
+
+  // A load takes the front of the platform, and the queue closes up behind it.
+  if @waiting is some(cargo) {
+    <CargoFigure class="waiting" cargo={cargo} transform="translate(163 {foot.y})"/>
+  }
+  <Queue
+    class="foot-queue"
+    riders={day.foot}
+    step={if @waiting is none { -12 } else { -9 }}
+    transform="translate({if @waiting is none { 172 } else { 135 }} {foot.y})"
+  />
   if trip_under_way(day, clock) is some(trip) and trip.poured + trip.returned > 0 {
     <text class="callout buckets" x={top.x + 30.0} y="250">
       if trip.poured > 0 { "{trip.poured} poured" } else { "{trip.returned} returned" }
@@ -105,5 +117,8 @@ view Carriage(car: Car, rig: Rig, pose: Pose) {
     }
     <rect class="livery" x={-@length} y="-8" width={@length} height="9"/>
     <path class="livery" d="M4-31l-7-6H{3.0 - @length}l-7 6z"/>
+    if pose.cargo is some(cargo) {
+      <CargoFigure cargo={cargo} transform="translate({-@length / 2.0} -2)"/>
+    }
   </g>
 }
