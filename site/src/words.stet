@@ -1,5 +1,4 @@
 // How amounts are written.
-import ./rules/cargo { Cargo }
 
 fn sign(amount: Int) -> Str {
   if amount < 0 { "−" } else { "" }
@@ -14,11 +13,6 @@ pub fn dollars(amount: Int) -> Text {
 }
 
 pub fn kilograms(amount: Int) -> Text { "{signed(amount)} kg" }
-
-// The weight that a rising car carries, after the name of its load if it has one.
-pub fn burden(kg: Int, cargo: Cargo?) -> Text {
-  if cargo is some(heavy) { "{heavy.label}, {kilograms(kg)}" } else { kilograms(kg) }
-}
 
 pub fn buckets(count: Int) -> Text { count.with_noun("bucket", "buckets") }
 

@@ -135,7 +135,7 @@ test "a carried load is on the scales, in the ledger and in the evening's books"
   tab.click("Book the piano")
   tap_key(tab, "Downhill fare at 11:00", "down", 6)
   play_for(tab, 336)
-  expect tab.texts(css(".beam p")) == ["409 kg + 26 buckets", "Piano, 800 kg + margin"]
+  expect tab.texts(css(".beam p")) == ["409 kg + 26 buckets", "800 kg + margin"]
   tab.click("Ledger")
   expect tab.texts(css(".trips-run td"))[..7]
     == ["11:35", "409 kg", "26", "Piano, 800 kg", "4", "−$0.60", "11:15"]

@@ -6,7 +6,7 @@ import ../rules/riders { total_kg }
 import ../rules/timetable { clock_time }
 import ../rules/trips { Trip }
 import ../session
-import ../words { burden, dollars, kilograms }
+import ../words { dollars, kilograms }
 
 // `buckets` is negative for a trip that brought water back.
 data TripRow {
@@ -61,7 +61,10 @@ view Trips() {
     view cell(row, field) {
       match field {
         "down_kg" => "{kilograms(row.down_kg)}"
-        "up_kg" => "{burden(row.up_kg, row.cargo)}"
+        "up_kg" => {
+          if row.cargo is some(cargo) { "{cargo.label}, " }
+          "{kilograms(row.up_kg)}"
+        }
         "buckets" => if row.buckets < 0 { "{-row.buckets} back" } else { "{row.buckets}" }
         "fares" => "{dollars(row.fares)}"
         else => "{@table.cell_text(row, field)}"
@@ -78,7 +81,8 @@ view PastDays() {
     column("walked", "Walked", numeric: true),
     column("balance", "Balance", numeric: true),
     column("profit", "Profit", numeric: true),
-    column("carried", "Loads"),
+    // A list would be sorted by its first load alone.
+    column("carried", "Loads", sortable: false),
   ]
   live rows = session.current.history.reversed()
   live table = data_table.table(@rows, row => "{row.number}", @columns)

@@ -89,10 +89,17 @@ test "every row of both tables can be reached, whatever the page size and the nu
 }
 
 test "a past day lists its loads, and one from an older save has none" {
+  set_time_limit(120s)
   figures = `"rode": 1, "walked": 2, "balance": 3, "profit": 4`
   days =
     "\{\"number\": 1, {figures}}, \{\"number\": 2, {figures}, \"carried\": [\"piano\", \"bell\"]}"
   tab = open_game("\{\"history\": [{days}]}")
   tab.click("Ledger")
   expect tab.texts(css(".past-days td:last-child")) == ["Piano, Church bell", "None"]
+
+  // The desk is at its narrowest here, short of a phone.
+  tab.resize(970, 700)
+  (loads, desk) =
+    (tab.bounding_box(css(".past-days th:last-child")), tab.bounding_box(css(".desk")))
+  expect loads.x + loads.width <= desk.x + desk.width
 }

@@ -4,7 +4,7 @@ import ../rules/riders { total_kg }
 import ../rules/timetable { clock_time }
 import ../rules/trips { Trip }
 import ../session
-import ../words { buckets, burden, kilograms }
+import ../words { buckets, kilograms }
 
 pub view Weighbridge() {
   <section class="weighbridge">
@@ -43,7 +43,7 @@ view Scales(title: Str, trip: Trip) {
       <Load class="margin" kg={trip.margin_kg} full_kg={@full_kg}/>
     </div>
     <p>
-      "{burden(@up_kg, trip.cargo)} + "
+      "{kilograms(@up_kg)} + "
       if trip.returned > 0 { "{buckets(trip.returned)} + " }
       "margin"
     </p>
