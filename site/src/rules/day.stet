@@ -330,31 +330,30 @@ fn Day.dispatch(edit self, car: Departure) {
     == (@trip_since(old self)?.cargo is none
       and not takes_all_it_can(@trip_since(old self), @rig, @rig.tank, old @top, old @foot))
 
+  var loaded: Trip? = none
   if @cargo_waiting(car.minute / 60) is some(cargo) {
     match lift(cargo, @rig, @water, car, @top) {
-      // Those at the foot keep their turn. That's no holdup, since nothing was short.
-      :lifted(haul) => return @send_off(haul)
+      :lifted(haul) => loaded = haul
       :short(short_kg) => @misses.push(Miss { cargo, short_kg })
     }
   }
 
-  loaded = load(@rig, @water, car, @top, @foot)
+  if loaded is none { loaded = load(@rig, @water, car, @top, @foot) }
   too_little: Shortage = if has_tank_for_more(loaded, @rig, @top, @foot) { :water } else { :tank }
   trip = loaded else {
     @note_holdup(car, @top.size + @foot.size, too_little)
     return
   }
 
-  @send_off(trip)
-  @note_holdup(car, @foot.size, if trip.up.size == @rig.places { :places } else { too_little })
-}
-
-fn Day.send_off(edit self, trip: Trip) {
   @water.serve_trip(trip.poured, trip.returned)
   @top.remove_range(0, trip.down.size)
   @foot.remove_range(0, trip.up.size)
   @trips.push(trip)
-  @note_holdup(trip.departure, @top.size, :places)
+  @note_holdup(car, @top.size, :places)
+
+  // Those who make way for a load aren't held up by any shortage.
+  if trip.cargo is not none { return }
+  @note_holdup(car, @foot.size, if trip.up.size == @rig.places { :places } else { too_little })
 }
 
 fn Day.note_holdup(edit self, car: Departure, riders: Int, short_of: Shortage) {
@@ -385,7 +384,19 @@ pub fn Day.profit(self) -> Int {
     == @trips.sum(trip => trip.fares())
       - @trips.size * trip_cost
       + Cargo.all.sum(cargo => @brought_by(cargo))
+  claim Cargo.all.sum(cargo => @brought_by(cargo))
+    == @carried().sum(cargo => cargo.fee())
+      - @left_before(@minute / 60).sum(cargo => cargo.forfeit())
 
+  prove every cargo: Cargo {
+    if @has_carried(cargo) { @bookings.hour_of(cargo) is not none }
+  }
+
+  prove @carried().sum(cargo => cargo.fee())
+      - @left_before(@minute / 60).sum(cargo => cargo.forfeit())
+    == Cargo.all.sum(cargo => @brought_by(cargo))
+  prove @trips.sum(trip => trip.fares() - trip_cost)
+    == @trips.sum(trip => trip.fares()) - @trips.size * trip_cost
   @profit_during(@minute / 60)
 }
 

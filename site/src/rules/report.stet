@@ -30,6 +30,17 @@ pub fn Report.new(day: Day) -> Report {
     and result.whole_day.returned == day.water.returned
   claim result.whole_day.rode() == day.trips.sum(trip => trip.down.size + trip.up.size)
   claim result.whole_day.walked() == day.walkers.size
+  claim every cargo: Cargo {
+    result.whole_day.carried.has(cargo) == day.has_carried(cargo)
+  }
+
+  // By closing time, each booked load is in the books in just one way, and no other is in them.
+  claim if day.is_over() {
+    every cargo: Cargo {
+      result.whole_day.carried.count_of(cargo) + result.whole_day.forfeited.count_of(cargo)
+        == Int(day.bookings.cargoes.has(cargo))
+    }
+  }
 
   Report {
     whole_day: tally(day, _ => true),
@@ -51,6 +62,9 @@ fn tally(day: Day, includes: fn(Int) -> Bool) -> Tally {
   spec trips = day.trips.filter(trip => includes(trip.departure.minute))
   claim adds_up(result, trips)
   claim result.flows.sum(flow => flow.walked) == day.walkers.count(walker => includes(walker.left))
+  claim if every cargo: Cargo { includes(cargo.hour_on(day.bookings.day) * 60) } {
+    result.carried == day.carried() and result.forfeited == day.left_before(day.minute / 60)
+  }
 
   today = day.bookings.day
   var sum = Tally {
