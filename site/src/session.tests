@@ -102,6 +102,7 @@ const saving_controls: List<Text> = [
   "Redo",
   "Skip to evening",
   "Build Stone cistern for $25",
+  "Book the piano",
 ]
 
 test "whatever a stale tab saves, all that the other tab did is kept" {
@@ -127,7 +128,9 @@ test "whatever a stale tab saves, all that the other tab did is kept" {
   tab.store(:local, "railway", json.encode(theirs), is_heard: false)
   tab.click(control)
 
-  // A purchase is made in their game. The rest were meant for a timetable that's gone.
+  // A purchase is made in their game, and so is a booking if it's still that day. The rest were
+  // meant for a timetable that's gone.
+  if control.starts_with("Book") and seed == 0 { theirs.set_booked(:piano, true) }
   if control.starts_with("Build") { _ = theirs.build(:cistern) }
   expect json.decode<Game>(tab.stored(:local, "railway") else "") == theirs
   tab.click("Timetable")

@@ -26,8 +26,10 @@ pub fn Cargo.hour_on(self, day: DayNumber) -> Hour {
 // What has been booked for one day.
 pub data Bookings { day: DayNumber = 1, cargoes: List<Cargo> = [] }
 
-// It's none if the load isn't booked.
 pub fn Bookings.hour_of(self, cargo: Cargo) -> Hour? {
+  claim (result is none) == not @cargoes.has(cargo)
+  claim if result is some(hour) { hour == cargo.hour_on(@day) }
+
   if @cargoes.has(cargo) { cargo.hour_on(@day) } else { none }
 }
 

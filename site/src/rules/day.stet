@@ -103,7 +103,12 @@ pub fn Day.new(
 
 pub fn Day.is_over(self) -> Bool { @minute >= closing_minute }
 
-pub fn Day.has_carried(self, cargo: Cargo) -> Bool { @trips.any(trip => trip.cargo == cargo) }
+pub fn Day.has_carried(self, cargo: Cargo) -> Bool {
+  // The claims about loads go by this, so it can't be taken on trust.
+  claim result == (@trips.count(trip => trip.cargo == cargo) == 1)
+
+  @trips.any(trip => trip.cargo == cargo)
+}
 
 // The load that's booked for this hour, unless it has gone.
 pub fn Day.cargo_waiting(self, hour: Int) -> Cargo? {
@@ -196,6 +201,9 @@ pub fn Day.play_minute(edit self, timetable: Timetable) {
     (@trip_since(old self)?.cargo == cargo)
       == (is_car_due and is_waiting and can_lift(cargo, @rig, level, top))
   }
+
+  // A load keeps nobody from going down.
+  claim if @trip_since(old self) is some(made) { made.down.size == min(@rig.places, top.size) }
 
   // Only what won't fit in the reservoir is spilled.
   claim @water.spilled == old @water.spilled + old @water.level + (old self).trickle() - level
@@ -319,7 +327,9 @@ fn Day.dispatch(edit self, car: Departure) {
 
   claim are_left_by(@trip_since(old self), old @top, old @foot, self)
   claim if @trip_since(old self) is some(made) {
-    @trips == old @trips + [made] and made.departure == car
+    @trips == old @trips + [made]
+      and made.departure == car
+      and made.down.size == min(@rig.places, (old @top).size)
   } else {
     @trips == old @trips
   }
