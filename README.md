@@ -11,9 +11,10 @@ It's written in Stet, whose pages are experimental. It has been tried only in Ch
 ## How to play
 
 1. **Draw the timetable.** Drag across the bars, or use the arrow keys, to set each hour's two fares and its trips. The forecast is a rehearsal of the whole day, and follows as you draw.
-2. **Open the line** and watch, or skip to evening. Any hour that isn't over can still be changed.
-3. **Build** reservoirs, larger cars and attractions in the morning. With a return tank, spare downhill weight hauls water back up.
-4. **Meet the council's six goals.** Riders become regulars, and in the end the morning's bread lifts the evening's sightseers.
+2. **Book heavy loads** for a fee, and buy the weight to lift them in their hours. The forecast under the bars says whether they'll go.
+3. **Open the line** and watch, or skip to evening. Any hour that isn't over can still be changed.
+4. **Build** reservoirs, larger cars and attractions in the morning. With a return tank, spare downhill weight hauls water back up.
+5. **Meet the council's seven goals.** Riders become regulars, and in the end the morning's bread lifts the evening's sightseers.
 
 ## The rules that it keeps
 
@@ -21,13 +22,15 @@ It's written in Stet, whose pages are experimental. It has been tried only in Ch
 
 These hold for every timetable and every crowd, even if the timetable changes during the day.
 
-- **Trips.** A trip starts only when the descending car outweighs the rising one by the railway's margin, water included. The operator adds the fewest whole buckets that achieve this. No car runs empty both ways, and no trip starts until the last is in.
+- **Trips.** A trip starts only when the descending car outweighs the rising one by the railway's margin, water and any heavy load included. The operator adds the fewest whole buckets that achieve this. No car runs empty both ways, and no trip starts until the last is in.
 - **The stairs.** People take the stairs when the next car's fare and their wait exceed their limit, and only then. Nobody is carried, or stays in a queue, beyond their limit. A minute's wait counts as a cent, and once no car is left to come, everyone walks.
 - **The timetable.** The next car is the timetable's earliest once the cars are in, at its own hour's fares. Waiting for them to come in misses a car only if the timetable has changed since they left. An edit changes one setting of one hour, and Undo and Redo change no hour that they're told is past.
-- **Loading.** A car that's due, and isn't still on the hill, is loaded. Riders board in turn, and nobody is left who had a place and could have been lifted in their turn. The return tank takes all that it can. No car, tank or reservoir is overfilled. A holdup is put down to the reservoir just when a whole tankful would have carried more.
+- **Loading.** A car that's due, and isn't still on the hill, is loaded. Riders board in turn, and unless a heavy load fills the rising car, nobody is left who had a place and could have been lifted in their turn. The return tank takes all that it can. No car, tank or reservoir is overfilled. A holdup is put down to the reservoir just when the car took no heavy load, and a whole tankful would have carried more riders.
+- **Heavy loads.** A load goes only if it's booked, in its own hour, once, and with no rider beside it. It goes on the first car that's due, isn't passed over, and can lift it. By closing time each booked load is in the books either as carried or as forfeited. Booking and canceling change nothing else, and the night clears the bookings.
+- **The run.** It grows by one on a day that carries all three loads, and any other day ends it. The seventh goal is met on the first night that the run is three or more.
 - **Riders.** Each joins their own direction's queue at their own minute. From then on that very rider is waiting, or has ridden once, or has walked once. Nobody is waiting at closing time.
 - **Water.** Every bucket is accounted for. The spring gives its hourly due, and only what won't fit is spilled. The day's spring runs on for the eight hours of the night, up to the brim of that day's reservoir, and the next day opens with that water.
-- **Money.** A day's profit is its riders' fares, less the cost of its trips. A work can be built just when it's new, affordable and next in its line, so building never runs up a debt and nothing is paid for twice. At night, cash changes by just the day's profit and one grant for each goal that's met for the first time.
+- **Money.** A day's profit is its riders' fares and the fees of the loads that have gone, less the cost of its trips and half the fee of each load left at the end of its hour. A work can be built just when it's new, affordable and next in its line, so building never runs up a debt and nothing is paid for twice. At night, cash changes by just the day's profit and one grant for each goal that's met for the first time.
 - **The books.** The whole day's report has the true profit, water, and numbers who rode and walked.
 - **Habits.** A crowd's regulars in an hour don't grow unless the report shows it riding in that hour or the next on either side.
 - **Starting over.** The page calls `start_over` only after a yes in a confirmation dialog.
@@ -35,24 +38,25 @@ These hold for every timetable and every crowd, even if the timetable changes du
 ### Where the proofs stop
 
 - They're about calls that return, and don't rule out a panic. The last one also trusts Stet's model of a page, and doesn't stop other code from replacing the save.
-- They take the game's numbers and tables as given: a bucket's weight, a trip's length and cost, the prices and grants, the weather, what each work does and which must come first, and who comes with what weight and limit.
-- They take the verdict on whether a goal is met as given too.
+- They take the game's numbers and tables as given: a bucket's weight, a trip's length and cost, the prices and grants, the loads' weights, fees and hours, the weather, what each work does and which must come first, and who comes with what weight and limit.
+- They take the verdict on whether each of the first six goals is met as given too.
 - Apart from starting over, they end at site/src/rules/. That the page gives the rules the right day, hour and timetable is only tested.
 - They don't cover a save that was edited by hand, which may list a goal or a work twice. That such a repeat changes nothing is only tested.
 
 ### Checked as it runs
 
-Each night checks that the day is over, and was run with that morning's cars, reservoir, water, spring and riders. If not, it panics and saves nothing.
+Each night checks that the day is over, and was run with that morning's cars, reservoir, water, spring, riders and bookings. If not, it panics and saves nothing.
 
 ### Only tested
 
 - All that the proofs take as given, with each goal tried at its target and one short of it.
-- The figures for each hour and each crowd, the other shortages and the hours that they're shown in, and the reservoir's level through the day. These are compared with a plain model of a day, in site/src/rules/model.tests.
+- The figures for each hour and each crowd, the other shortages and the hours that they're shown in, the reservoir's level through the day, and how far short a load's best car is. These are compared with a plain model of a day, in site/src/rules/model.tests.
+- That a day with nothing booked runs exactly as before. The claims above hold it to the same rules, and the totals of forty days are compared with those of the last build that had no loads.
 - That rides do make regulars, how fast habits grow and fade, the sum for balance, the ledger of past days, and that the game can be won.
 - That the forecast comes true, and the day keeps step with the clock. Both are checked after every event of every page test.
-- That a past hour can't be changed, that nothing is built once the line has opened, what Undo and Redo bring back, two tabs at once, and all that the page draws and saves.
+- That a past hour can't be changed, that nothing is built, booked or canceled once the line has opened, the minute at which the till shows a forfeit, what Undo and Redo bring back, two tabs at once, and all that the page draws and saves.
 
-The page tests' figures for day 1 were first worked out by a separate program, which isn't kept here.
+The page tests' figures for day 1 were first worked out by a separate program, which isn't kept here. Those for heavy loads are the owner's.
 
 ## Heavy loads
 
@@ -61,7 +65,7 @@ The page tests' figures for day 1 were first worked out by a separate program, w
 - **The lift.** A load waits through its hour, and goes on the first car that can lift it, with whoever is going down, even nobody. It fills the rising car, so riders going up keep their turn and judge the next car. The operator doesn't count that as a shortage. A car that can't lift it runs as it would without it.
 - **The books.** The fee is earned as the load leaves. One that's left forfeits half its fee as its hour ends. Both count in that hour. A carried load is weight lifted, but is never a rider or a walker, and makes no habits.
 - **The forecast** for a load that won't go gives the least that any of its hour's cars is short, with the water that the car could take. That includes cars that have already gone.
-- **The seventh goal** takes all three loads on three days running. A day with fewer ends the run. An older save opens with nothing booked and no run.
+- **The seventh goal** takes all three loads on three days running. A day with fewer ends the run. An older save opens with nothing booked and no run. An older build can't read a save that has met this goal.
 
 These must always hold:
 
