@@ -398,16 +398,33 @@ pub fn Day.profit(self) -> Int {
     == @carried().sum(cargo => cargo.fee())
       - @left_before(@minute / 60).sum(cargo => cargo.forfeit())
 
-  prove every cargo: Cargo {
-    if @has_carried(cargo) { @bookings.hour_of(cargo) is not none }
-  }
-
-  prove @carried().sum(cargo => cargo.fee())
-      - @left_before(@minute / 60).sum(cargo => cargo.forfeit())
-    == Cargo.all.sum(cargo => @brought_by(cargo))
+  proof loads_add_up(self)
   prove @trips.sum(trip => trip.fares() - trip_cost)
     == @trips.sum(trip => trip.fares()) - @trips.size * trip_cost
   @profit_during(@minute / 60)
+}
+
+proof fn loads_add_up(day: Day) {
+  claim Cargo.all.sum(cargo => day.brought_by(cargo))
+    == day.carried().sum(cargo => cargo.fee())
+      - day.left_before(day.minute / 60).sum(cargo => cargo.forfeit())
+
+  prove every cargo: Cargo {
+    if day.has_carried(cargo) { day.bookings.hour_of(cargo) is not none }
+  }
+
+  spec carried = day.carried()
+  spec left = day.left_before(day.minute / 60)
+  prove every cargo: Cargo {
+    day.brought_by(cargo)
+      == (if carried.has(cargo) { cargo.fee() } else { 0 })
+        - (if left.has(cargo) { cargo.forfeit() } else { 0 })
+  }
+
+  prove carried.sum(cargo => cargo.fee())
+    == Cargo.all.sum(cargo => if carried.has(cargo) { cargo.fee() } else { 0 })
+  prove left.sum(cargo => cargo.forfeit())
+    == Cargo.all.sum(cargo => if left.has(cargo) { cargo.forfeit() } else { 0 })
 }
 
 // The profit so far, while the clock is in this hour. The day plays each minute as it begins, but
