@@ -394,8 +394,12 @@ pub fn Day.profit(self) -> Int {
     == @trips.sum(trip => trip.fares())
       - @trips.size * trip_cost
       + Cargo.all.sum(cargo => @brought_by(cargo))
-  claim Cargo.all.sum(cargo => @brought_by(cargo))
-    == @carried().sum(cargo => cargo.fee())
+
+  // This is the same sum, as the report sets it out.
+  claim result
+    == @trips.sum(trip => trip.fares())
+      - @trips.size * trip_cost
+      + @carried().sum(cargo => cargo.fee())
       - @left_before(@minute / 60).sum(cargo => cargo.forfeit())
 
   proof loads_add_up(self)
