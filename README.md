@@ -64,7 +64,7 @@ The page tests' figures for day 1 were first worked out by a separate program, w
 - **Booking** and canceling are free until the line opens. A booking is for that day alone, and is saved with the morning. Undo doesn't touch it, and a tab that's still showing an earlier day books nothing.
 - **The lift.** A load waits through its hour, and goes on the first car that can lift it, with whoever is going down, even nobody. It fills the rising car, so riders going up keep their turn and judge the next car. The operator doesn't count that as a shortage. A car that can't lift it runs as it would without it.
 - **The books.** The fee is earned as the load leaves. One that's left forfeits half its fee as its hour ends. Both count in that hour. A carried load is weight lifted, but is never a rider or a walker, and makes no habits.
-- **The forecast** for a load that won't go gives the least that any of its hour's cars is short, with the water that the car could take. That includes cars that have already gone.
+- **The forecast** for a load that won't go gives the least that any of its hour's cars is short, with the water that the car could take. That includes cars that have already gone. The operator warns of the forfeit, and until the line opens adds that canceling is free.
 - **The seventh goal** takes all three loads on three days running. A day with fewer ends the run. An older save opens with nothing booked and no run. An older build can't read a save that has met this goal.
 
 These must always hold:
@@ -72,6 +72,18 @@ These must always hold:
 - Each booked load ends in exactly one way: carried once, in its own hour, for its fee, or left, for its forfeit. It's left only if no car that was due in its hour, and not passed over, could lift it.
 - A trip with a load keeps the margin, with the fewest whole buckets.
 - With nothing booked, a day runs exactly as it did before there were loads.
+
+## The usual timetable
+
+- **Keep as usual** remembers both fares and the trips for all sixteen hours, even those that are over, in place of any that were kept before. It's disabled while the timetable is the usual one. Undo doesn't touch it.
+- **Back to usual** sets the bars to the usual timetable, as one step for Undo and Redo. Like any edit, it leaves the hours that are over, which can be put back the next morning. It's disabled until a timetable has been kept, and whenever it would change nothing.
+- **It's saved with the game,** and outlasts nights and reloads. A new game or an older save has none, and an older build drops it. Nothing goes back by itself: a morning opens with last night's timetable.
+- **Two tabs.** Keeping is a change to the save, so it takes another tab's half-played day back to its morning. A tab that has missed another's timetable keeps nothing, and one that has missed another's usual timetable drops the edit that it was making.
+
+These must always hold:
+
+- The usual timetable changes only when the player keeps another or starts over.
+- Keeping changes nothing about how the day runs, and neither button books, cancels or costs anything.
 
 ## What the owner has settled
 
