@@ -48,6 +48,7 @@ live undone = @edits.retrace(:undo, @current.timetable, @this_hour)
 live redone = @edits.retrace(:redo, @current.timetable, @this_hour)
 pub live can_undo = @undone is not none
 pub live can_redo = @redone is not none
+pub live can_keep = @current.usual != @current.timetable
 pub live cash = @current.cash + @today.profit_during(@this_hour)
 
 // The whole of today, as it will go if the timetable stays as it is.
@@ -147,6 +148,17 @@ fn adopt(plan: Timetable) {
   // If another tab has redrawn the timetable meanwhile, this tab takes that one and drops its edit.
   seen = copy @current.timetable
   @saved.change(it => if it.timetable == seen { it.timetable = copy plan })
+}
+
+// Returns false if another tab has redrawn the timetable meanwhile, since the player hasn't seen
+// the one that would be kept.
+pub fn keep_as_usual() -> Bool {
+  seen = copy @current.timetable
+  @saved.change(it => {
+    if it.timetable != seen { return false }
+    it.keep_as_usual()
+    true
+  })
 }
 
 // Works are built only before the line opens, so that a day is run with one set of cars.

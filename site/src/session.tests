@@ -103,6 +103,7 @@ const saving_controls: List<Text> = [
   "Skip to evening",
   "Build Stone cistern for $25",
   "Book the piano",
+  "Keep as usual",
 ]
 
 test "whatever a stale tab saves, all that the other tab did is kept" {

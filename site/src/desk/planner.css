@@ -1,6 +1,6 @@
-.planner { position: relative; display: grid; grid-template-columns: minmax(0, 1fr); gap: 6px; margin-top: 8px }
-.history { position: absolute; top: -4px; right: -6px; display: flex }
-section:first-of-type .caption { padding-right: 60px }
+.planner { display: grid; grid-template-columns: minmax(0, 1fr); gap: 6px; margin-top: 8px }
+.tools { display: flex; flex-wrap: wrap; gap: 4px }
+.undo { margin-inline-start: auto }
 
 .axis button { padding: 2px 0; border-radius: 4px; font-size: 12px; text-align: center; color: var(--muted-foreground) }
 .axis button.now { box-shadow: inset 0 -3px var(--paid); color: var(--foreground) }

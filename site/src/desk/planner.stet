@@ -1,5 +1,6 @@
 // The timetable's tab, where the day is planned.
 import icons { Icon }
+import widgets/toasts
 import ../rules/timetable { Hour, Setting, clock_time, hour_count, opening_hour }
 import ../session
 import ./charts { WaterChart, WeightChart }
@@ -15,12 +16,19 @@ table hint(setting: Setting) -> Str {
   :trips     => "More trips mean shorter waits, but each costs 30¢."
 }
 
+fn keep_as_usual() {
+  if session.keep_as_usual() { toasts.show("Kept as your usual timetable.", kind: :success) }
+}
+
 pub view Planner() {
   <Offers/>
   <div class="planner">
-    <div class="history">
+    <div class="tools">
+      <button class="small" disabled={not session.can_keep} on.click={keep_as_usual()}>
+        "Keep as usual"
+      </button>
       <button
-        class="ghost icon small"
+        class="ghost icon small undo"
         aria-label="Undo"
         disabled={not session.can_undo}
         on.click={session.undo_edit()}

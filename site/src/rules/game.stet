@@ -40,7 +40,10 @@ pub type Game {
   pub readonly booked: List<Cargo> = [],
   // The days in a row, up to yesterday, on which every load was carried.
   pub readonly run: Int = 0,
+  // The timetable that the player has kept to go back to.
+  pub readonly usual: Timetable? = none,
 }
+  claim every method except [keep_as_usual] { @usual == old @usual }
 
 pub Game is Json
 
@@ -114,6 +117,15 @@ pub fn Game.set_booked(edit self, cargo: Cargo, is_booked: Bool) {
 
   @booked.retain(other => other != cargo)
   if is_booked { @booked.push(cargo) }
+}
+
+pub fn Game.keep_as_usual(edit self) {
+  claim identical(self, Game { ..old self, usual: old @timetable })
+
+  // The day that's run is the same one.
+  claim @dawn() == (old self).dawn() and @timetable == old @timetable
+
+  @usual = @timetable
 }
 
 // Closes the books on today, lets the night pass, and returns the goals that were newly met.

@@ -70,6 +70,7 @@ test "a game reads back as it was saved" {
   _ = play_day(edit game)
   expect game.build(:cistern)
   game.set_booked(:boiler, true)
+  game.keep_as_usual()
   expect json.try_decode<Game>(json.encode(game)) == game
 }
 
