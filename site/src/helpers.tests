@@ -25,6 +25,9 @@ pub fn play_for(tab: BrowserTab, minutes: Int) {
 // The profit, the riders, the walkers and the balance that are forecast.
 pub fn outlook(tab: BrowserTab) -> List<Text> { tab.texts(css(".outlook dd")) }
 
+// The figures over one setting's sixteen bars.
+pub fn bars(tab: BrowserTab, setting: Str) -> List<Text> { tab.texts(css(".{setting} .bar")) }
+
 // Presses a key some number of times.
 pub fn tap_key(tab: BrowserTab, target: Str, key: Str, times: Int) {
   for _ in 0..times { tab.press_in(target, key) }

@@ -48,7 +48,9 @@ live undone = @edits.retrace(:undo, @current.timetable, @this_hour)
 live redone = @edits.retrace(:redo, @current.timetable, @this_hour)
 pub live can_undo = @undone is not none
 pub live can_redo = @redone is not none
+live gone_back = @current.back_to_usual(@this_hour)
 pub live can_keep = @current.usual != @current.timetable
+pub live can_go_back = @gone_back is not none
 pub live cash = @current.cash + @today.profit_during(@this_hour)
 
 // The whole of today, as it will go if the timetable stays as it is.
@@ -133,6 +135,12 @@ pub fn set(setting: Setting, hour: Hour, value: Int, is_continued: Bool = false)
   true
 }
 
+pub fn back_to_usual() {
+  plan = copy @gone_back else return
+  @edits.note(@current.timetable, is_continued: false)
+  adopt(plan)
+}
+
 pub fn undo_edit() { retrace(copy @undone) }
 pub fn redo_edit() { retrace(copy @redone) }
 
@@ -145,9 +153,10 @@ fn retrace(step: Retraced?) {
 fn adopt(plan: Timetable) {
   @replanned = @running
 
-  // If another tab has redrawn the timetable meanwhile, this tab takes that one and drops its edit.
-  seen = copy @current.timetable
-  @saved.change(it => if it.timetable == seen { it.timetable = copy plan })
+  // If another tab has redrawn the timetable or kept another meanwhile, this tab takes that one and
+  // drops its edit.
+  (seen, usual) = (copy @current.timetable, copy @current.usual)
+  @saved.change(it => if it.timetable == seen and it.usual == usual { it.timetable = copy plan })
 }
 
 // Returns false if another tab has redrawn the timetable meanwhile, since the player hasn't seen

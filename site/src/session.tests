@@ -1,12 +1,10 @@
 import json
 import random
 import test_tabs { BrowserTab, css, open_tab, wait }
-import ./helpers { almanac, open_game, outlook, play_for, tap_key }
+import ./helpers { almanac, bars, open_game, outlook, play_for, tap_key }
 import ./rules/timetable { Service }
 
 with test_tabs
-
-fn bars(tab: BrowserTab, setting: Str) -> List<Text> { tab.texts(css(".{setting} .bar")) }
 
 // Plays on to closing time, and expects the evening's books to be what was forecast.
 fn expect_forecast_comes_true(tab: BrowserTab) {
@@ -104,12 +102,14 @@ const saving_controls: List<Text> = [
   "Build Stone cistern for $25",
   "Book the piano",
   "Keep as usual",
+  "Back to usual",
 ]
 
 test "whatever a stale tab saves, all that the other tab did is kept" {
   set_time_limit(120s)
   (control, seed) = (saving_controls[each(0..saving_controls.size)], each(0..3))
   tab = open_tab("/")
+  if control == "Back to usual" { tab.click("Keep as usual") }
   tap_key(tab, "Uphill fare at 12:00", "up", 2)
   tab.click("Undo")
   if control.starts_with("Build") { tab.click("Build") }

@@ -1,7 +1,7 @@
 // The usual timetable. The numbered cases, and their figures, are the owner's.
 import json
 import test_tabs { BrowserTab, css, open_tab }
-import ./helpers { almanac, outlook, play_for, tap_key }
+import ./helpers { almanac, bars, open_game, outlook, play_for, tap_key }
 import ./rules/game { Game }
 import ./rules/timetable { Timetable }
 
@@ -11,13 +11,129 @@ const kept_notice = "Kept as your usual timetable."
 
 fn saved(tab: BrowserTab) -> Game { json.decode<Game>(tab.stored(:local, "railway") else "") }
 
-test "keeping says so, changes nothing else, and outlasts a reload" {
+fn enabled(tab: BrowserTab) -> List<Text> {
+  buttons: List<Text> = ["Keep as usual", "Back to usual"]
+  buttons.filter(button => tab.is_enabled(button))
+}
+
+test "case 1: there's no usual timetable until one is kept, which changes nothing else" {
   tab = open_tab("/")
+  expect enabled(tab) == ["Keep as usual"]
+  for key in ["up", "down"] {
+    tab.press_in("Trips at 07:00", key)
+    expect enabled(tab) == ["Keep as usual"]
+  }
+
+  tab.reload()
   tab.click("Keep as usual")
-  expect tab.is_visible(kept_notice) and tab.is_disabled("Keep as usual")
+  expect tab.is_visible(kept_notice) and enabled(tab).is_empty()
   expect outlook(tab) == ["$13.65", "106", "323", "37%"] and tab.is_disabled("Undo")
   tab.reload()
-  expect tab.is_disabled("Keep as usual") and almanac(tab)[3] == "$25.00"
+  expect enabled(tab).is_empty() and almanac(tab)[3] == "$25.00"
+}
+
+// The first timetable is kept, and then 11:00 is redrawn for the piano.
+fn redraw_for_the_piano() -> BrowserTab {
+  tab = open_tab("/")
+  tab.click("Keep as usual")
+  tab.click("Book the piano")
+  tap_key(tab, "Downhill fare at 11:00", "down", 6)
+  expect outlook(tab)[0] == "$20.30"
+  tab
+}
+
+fn fare_at_eleven(tab: BrowserTab) -> Text { bars(tab, "down_fare")[5] }
+
+test "case 2: going back leaves the booking, and can be undone" {
+  tab = redraw_for_the_piano()
+  tab.click("Back to usual")
+  expect fare_at_eleven(tab) == "15" and outlook(tab)[0] == "$9.65" and enabled(tab).is_empty()
+  expect tab.is_visible("Piano won’t go: 320 kg short.") and tab.is_enabled("Cancel the piano")
+  expect almanac(tab)[3] == "$25.00"
+  tab.click("Undo")
+  expect fare_at_eleven(tab) == "−15" and outlook(tab)[0] == "$20.30"
+}
+
+test "case 3: the usual timetable outlasts the night, and nothing goes back by itself" {
+  tab = redraw_for_the_piano()
+  tab.click("Skip to evening")
+  tab.click("Next morning")
+  tab.reload()
+  expect almanac(tab) == ["Day 2", "Fair", "06:00", "$45.30"] and fare_at_eleven(tab) == "−15"
+  expect outlook(tab) == ["$15.60", "130", "310", "45%"]
+  tab.click("Back to usual")
+  expect outlook(tab) == ["$14.10", "108", "332", "39%"]
+  tab.reload()
+  expect outlook(tab) == ["$14.10", "108", "332", "39%"]
+}
+
+test "case 4: going back in the middle of an hour leaves the trips that have gone" {
+  set_time_limit(120s)
+  tab = redraw_for_the_piano()
+  play_for(tab, 340)
+  tab.click("Back to usual")
+  expect almanac(tab)[2] == "11:40" and fare_at_eleven(tab) == "15"
+  tab.click("Skip to evening")
+  expect tab.texts(css("dialog dd"))
+    == ["110", "319", "275 buckets", "42%", "$22.35", "$8.00", "−$10.20", "$20.15"]
+  expect tab.is_visible("Running 34 trips")
+}
+
+test "case 5: keeping in the middle of an hour changes nothing about the day" {
+  set_time_limit(120s)
+  tab = redraw_for_the_piano()
+  play_for(tab, 340)
+  tab.click("Keep as usual")
+  expect almanac(tab)[2] == "11:40"
+  tab.click("Skip to evening")
+  expect tab.texts(css("dialog .total dd")) == ["$20.30"]
+  tab.click("Next morning")
+  expect almanac(tab)[0] == "Day 2" and enabled(tab).is_empty()
+}
+
+fn all_bars(tab: BrowserTab) -> List<Text> { tab.texts(css(".lane .bar")) }
+
+test "case 6: going back puts back every setting, as one step for Undo and Redo" {
+  tab = open_tab("/")
+  tap_key(tab, "Trips at 07:00", "up", 3)
+  tab.click("Keep as usual")
+  kept = all_bars(tab)
+  tap_key(tab, "Downhill fare at 06:00", "down", 3)
+  tap_key(tab, "Uphill fare at 19:00", "up", 4)
+  tap_key(tab, "Trips at 21:00", "down", 3)
+  redrawn = all_bars(tab)
+  expect outlook(tab)[..2] == ["$12.55", "116"]
+  tab.click("Back to usual")
+  expect all_bars(tab) == kept and bars(tab, "trips")[1] == "6"
+  expect outlook(tab)[..2] == ["$13.65", "111"]
+  tab.click("Undo")
+  expect all_bars(tab) == redrawn
+  tab.click("Redo")
+  expect all_bars(tab) == kept and tab.is_disabled("Redo")
+}
+
+test "case 7: an old save has no usual timetable, and starting over forgets one" {
+  hours = List.filled(16, `{"down_fare": -5, "up_fare": 45, "trips": 4}`).join(", ")
+  tab = open_game("\{\"day_number\": 4, \"cash\": 900, \"timetable\": \{\"hours\": [{hours}]}}")
+  expect almanac(tab) == ["Day 4", "Rain", "06:00", "$9.00"]
+  expect bars(tab, "up_fare") == List.filled(16, "45") and enabled(tab) == ["Keep as usual"]
+  tab.click("Keep as usual")
+  for button in ["How to play", "New railway", "Start over"] { tab.click(button) }
+  tab.press_in("Trips at 07:00", "up")
+  expect almanac(tab)[0] == "Day 1" and enabled(tab) == ["Keep as usual"]
+}
+
+test "going back leaves an hour that's over until the next morning" {
+  tab = open_tab("/")
+  tab.click("Keep as usual")
+  for hour in ["06:00", "07:00"] { tab.press_in("Downhill fare at {hour}", "up") }
+  play_for(tab, 60)
+  tab.click("Back to usual")
+  expect bars(tab, "down_fare")[..2] == ["20", "15"] and enabled(tab) == ["Keep as usual"]
+  tab.click("Skip to evening")
+  tab.click("Next morning")
+  tab.click("Back to usual")
+  expect bars(tab, "down_fare")[..2] == ["15", "15"] and enabled(tab).is_empty()
 }
 
 test "keeping again replaces the usual timetable, and Undo and Redo don't touch it" {
@@ -66,4 +182,14 @@ test "keeping in another tab is a change to the save, and this tab doesn't write
   expect almanac(first)[2] == "06:00" and first.is_disabled("Keep as usual")
   first.click("Skip to evening")
   expect saved(first).day_number == 2 and saved(first).usual == Timetable()
+}
+
+test "a tab that missed another's usual timetable doesn't go back to the one that was replaced" {
+  tab = redraw_for_the_piano()
+  var theirs = saved(tab)
+  theirs.keep_as_usual()
+  tab.store(:local, "railway", json.encode(theirs), is_heard: false)
+  tab.click("Back to usual")
+  expect saved(tab) == theirs and fare_at_eleven(tab) == "−15"
+  expect enabled(tab).is_empty() and tab.is_disabled("Undo")
 }

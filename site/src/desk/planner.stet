@@ -27,6 +27,9 @@ pub view Planner() {
       <button class="small" disabled={not session.can_keep} on.click={keep_as_usual()}>
         "Keep as usual"
       </button>
+      <button class="small" disabled={not session.can_go_back} on.click={session.back_to_usual()}>
+        "Back to usual"
+      </button>
       <button
         class="ghost icon small undo"
         aria-label="Undo"

@@ -36,12 +36,8 @@ pub fn Edits.retrace(self, way: Way, plan: Timetable, first_hour: Int) -> Retrac
     }
 
     if not has_moved { return none }
-    hours = List.filled_by(hour_count, hour => {
-      if hour < first_hour { plan.hours[hour] } else { wanted.hours[hour] }
-    })
-
-    if hours != plan.hours {
-      return Retraced { edits: Edits { history }, plan: Timetable { hours } }
+    if plan.changed_to(wanted, first_hour) is some(changed) {
+      return Retraced { edits: Edits { history }, plan: changed }
     }
   }
 }

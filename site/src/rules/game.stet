@@ -128,6 +128,27 @@ pub fn Game.keep_as_usual(edit self) {
   @usual = @timetable
 }
 
+// The timetable that going back to the usual one leads to, unless that would change nothing.
+pub fn Game.back_to_usual(self, first_hour: Int) -> Timetable? {
+  claim (result is not none)
+    == (@usual is some(kept) and any hour in 0..hour_count {
+      hour >= first_hour and @timetable.hours[hour] != kept.hours[hour]
+    })
+
+  claim if result is some(plan) {
+    @usual is some(kept) and every hour in 0..hour_count {
+      hour < first_hour or plan.hours[hour] == kept.hours[hour]
+    }
+  }
+
+  // What has already been run isn't rewritten.
+  claim if result is some(plan) {
+    every hour in 0..hour_count { hour >= first_hour or plan.hours[hour] == @timetable.hours[hour] }
+  }
+
+  @timetable.changed_to(try @usual, first_hour)
+}
+
 // Closes the books on today, lets the night pass, and returns the goals that were newly met.
 pub fn Game.end_day(edit self, day: Day) -> List<Goal> {
   require day.is_over() and @is_today(day)

@@ -67,6 +67,25 @@ pub fn Timetable.set(edit self, setting: Setting, hour: Hour, wanted: Int) {
   }
 }
 
+// This timetable up to `first_hour`, and the wanted one from then on. It's none if that would
+// change nothing.
+pub fn Timetable.changed_to(self, wanted: Timetable, first_hour: Int) -> Timetable? {
+  claim (result is none)
+    == every hour in 0..hour_count { hour < first_hour or @hours[hour] == wanted.hours[hour] }
+
+  claim if result is some(plan) {
+    every hour in 0..hour_count {
+      plan.hours[hour] == if hour < first_hour { @hours[hour] } else { wanted.hours[hour] }
+    }
+  }
+
+  hours = List.filled_by(hour_count, hour => {
+    if hour < first_hour { @hours[hour] } else { wanted.hours[hour] }
+  })
+
+  if hours == @hours { none } else { Timetable { hours } }
+}
+
 pub fn Departure.fare(self, direction: Direction) -> Int {
   match direction {
     :down => @down_fare
