@@ -1,6 +1,6 @@
 // The usual timetable. The numbered cases, and their figures, are the owner's.
 import json
-import test_tabs { BrowserTab, css, open_tab }
+import test_tabs { BrowserTab, css, open_blank_tab, open_tab }
 import ./helpers { almanac, bars, open_game, outlook, play_for, tap_key }
 import ./rules/game { Game }
 import ./rules/timetable { Timetable }
@@ -192,4 +192,42 @@ test "a tab that missed another's usual timetable doesn't go back to the one tha
   tab.click("Back to usual")
   expect saved(tab) == theirs and fare_at_eleven(tab) == "−15"
   expect enabled(tab).is_empty() and tab.is_disabled("Undo")
+}
+
+test "both buttons work by keyboard, and the keys still do once a press has disabled them" {
+  set_time_limit(120s)
+  tab = open_tab("/")
+  _ = tab.bounding_box("Keep as usual")  // This moves the test to a real browser.
+  tab.focus("Book the church bell")
+  tab.press("tab")
+  expect tab.is_focused("Keep as usual")
+  tab.press("enter")
+  tab.press("tab")
+  expect tab.is_focused("Downhill fare at 06:00")
+  tab.press("up")
+  for _ in 0..2 { tab.press("shift+tab") }
+  expect tab.is_focused("Back to usual")
+  tab.press("space")
+  expect bars(tab, "down_fare")[0] == "15"
+  tab.press("ctrl+z")
+  expect bars(tab, "down_fare")[0] == "20"
+}
+
+test "on a small phone both buttons can be tapped, and the loads' forecast doesn't hide the focus" {
+  set_time_limit(120s)
+  tab = open_blank_tab()
+  tab.add_touch_screen()
+  tab.resize(320, 568)
+  tab.store(:local, "railway", `{"booked": ["piano", "boiler", "bell"]}`)
+  tab.visit("/")
+  tab.focus("Cancel the church bell")
+  bell = tab.bounding_box("Cancel the church bell")
+  tab.scroll_by(css("html"), 0.0, bell.y + bell.height - 500.0)
+  tab.press("tab")
+  expect not tab.bounding_box("Keep as usual").overlaps(tab.bounding_box(css(".cargo-forecast")))
+  expect not tab.overflows_horizontally(css(".desk"))
+  tab.tap("Keep as usual")
+  tab.press_in("Downhill fare at 06:00", "up")
+  tab.tap("Back to usual")
+  expect bars(tab, "down_fare")[0] == "15" and enabled(tab).is_empty()
 }

@@ -22,16 +22,18 @@ fn keep_as_usual() {
 
 pub view Planner() {
   <Offers/>
+  <div class="usual">
+    <button class="small" disabled={not session.can_keep} on.click={keep_as_usual()}>
+      "Keep as usual"
+    </button>
+    <button class="small" disabled={not session.can_go_back} on.click={session.back_to_usual()}>
+      "Back to usual"
+    </button>
+  </div>
   <div class="planner">
-    <div class="tools">
-      <button class="small" disabled={not session.can_keep} on.click={keep_as_usual()}>
-        "Keep as usual"
-      </button>
-      <button class="small" disabled={not session.can_go_back} on.click={session.back_to_usual()}>
-        "Back to usual"
-      </button>
+    <div class="history">
       <button
-        class="ghost icon small undo"
+        class="ghost icon small"
         aria-label="Undo"
         disabled={not session.can_undo}
         on.click={session.undo_edit()}
