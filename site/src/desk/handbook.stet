@@ -71,6 +71,15 @@ pub view Handbook(on.close) {
       "so try things. You can change any hour that isn’t over, and the timetable carries on to "
       "tomorrow. On a bar, the arrow keys work too."
     </p>
+    <p>
+      <strong>"Keep as usual "</strong>
+      "remembers all sixteen hours’ fares and trips, in place of any that you kept before. After "
+      "you’ve redrawn an hour for a load, "
+      <strong>"Back to usual "</strong>
+      "puts the bars back at one press, which you can undo. It leaves your bookings, and any hour "
+      "that’s over. Your usual timetable is saved with the game, but nothing goes back to it by "
+      "itself."
+    </p>
     <shortcuts.Sheet commands={commands}/>
     <footer>
       <button on.click={start_over()}>"New railway"</button>

@@ -1,4 +1,4 @@
-import test_tabs { open_tab, wait }
+import test_tabs { css, open_tab, wait }
 import ../helpers { almanac, outlook }
 
 with test_tabs
@@ -42,4 +42,14 @@ test "the handbook explains heavy loads" {
   tab = open_tab("/")
   tab.press("?")
   expect tab.screen().contains("three days running, and the council grants $200.")
+}
+
+test "the handbook explains the usual timetable's buttons" {
+  tab = open_tab("/")
+  tab.press("?")
+  expect tab.has_text(
+    css(".handbook"),
+    "Keep as usual remembers all sixteen hours’ fares and trips",
+  )
+  expect tab.has_text(css(".handbook"), "Back to usual puts the bars back at one press")
 }
