@@ -9,12 +9,13 @@ import ./words { dollars }
 const few_walkers = 3
 
 // Only the hours from `first_hour` on are judged, since the others can't be changed.
-pub fn advice(report: Report, first_hour: Int) -> Text {
+pub fn advice(report: Report, first_hour: Int, can_cancel: Bool = false) -> Text {
   if first_hour >= hour_count { return "That was the last car. Good night." }
   for hour in first_hour..hour_count {
     cargo = report.hours[hour].forfeited.first() else continue
     return "The {cargo.label.lower_ascii()} won’t go at {clock_time(hour * 60)}, and you’ll forfeit "
       + "{dollars(cargo.forfeit())}. It needs a car in that hour, with enough riders and water going down."
+      + if can_cancel { " Canceling is free." } else { "" }
   }
 
   if first_short_of(:water, report, first_hour) is some(hour) {

@@ -70,6 +70,30 @@ test "a load's forecast and the operator's warning follow the bars" {
   expect not tab.has_text(css(".operator"), "forfeit")
 }
 
+test "until the line opens, the warning of a forfeit adds that canceling is free" {
+  warning = "The church bell won’t go at 06:00, and you’ll forfeit $30.00. It needs a car in that "
+    + "hour, with enough riders and water going down."
+  tab = open_tab("/")
+  expect not tab.has_text(css(".operator"), "Canceling")
+  tab.click("Book the church bell")
+  expect tab.texts(css(".operator p")) == [warning + " Canceling is free."]
+  play_for(tab, 5)
+  expect almanac(tab)[2] == "06:05" and tab.texts(css(".operator p")) == [warning]
+}
+
+// Up to 960 px the operator is above the bars, so a longer remark would move them during a drag.
+test "the longest warning takes no more room than the operator's other advice" {
+  set_time_limit(120s)
+  tab = open_tab("/")
+  for width in [320, 340, 360, 390, 560, 561, 960] {
+    tab.resize(width, 740)
+    height = tab.bounding_box(css(".operator")).height
+    tab.click("Book the church bell")
+    expect (width, tab.bounding_box(css(".operator")).height) == (width, height)
+    tab.click("Cancel the church bell")
+  }
+}
+
 test "booked hours are marked on the timetable" {
   tab = open_game(`{"booked": ["boiler"]}`)
   expect tab.count(css(".mark")) == 1 and tab.count(css(".lane .booked")) == 3

@@ -13,7 +13,7 @@ pub view Operator() {
     </svg>
     <div>
       <h3>"The operator says"</h3>
-      <p>{advice(session.forecast, session.this_hour)}</p>
+      <p>{advice(session.forecast, session.this_hour, can_cancel: not session.has_opened)}</p>
     </div>
   </section>
 }
