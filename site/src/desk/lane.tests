@@ -1,6 +1,7 @@
 import random
 import test_tabs { BrowserTab, css, open_tab, wait }
-import ../helpers { almanac, outlook, play_for, tap_key }
+import ../helpers { almanac, open_game, outlook, play_for, tap_key }
+import ../rules/timetable { Timetable }
 
 with test_tabs
 
@@ -44,6 +45,28 @@ test "a quick drag sets every hour that it crosses, and is undone in one step" {
   expect outlook(tab)[0] == "$13.65" and tab.is_disabled("Undo")
   tab.click("Redo")
   expect down_fares(tab) == drawn
+}
+
+test "an hour's outline goes round its figure, however tall the bar" {
+  set_time_limit(120s)
+  tab = open_game(`{"booked": ["piano"]}`)
+  tab.resize(each(360, 1366), 740)
+  for setting in Setting.all {
+    for _ in 0..(setting.highest - Timetable().get(setting, 5)) / setting.step {
+      tab.press_in("{setting.label} at 11:00", "up")
+      outline = tab.bounding_box(css(".{setting.name} .booked"))
+      figure = tab.bounding_box(css(".{setting.name} .booked span"))
+      expect outline.y <= figure.y and figure.y + figure.height <= outline.y + outline.height
+    }
+  }
+}
+
+test "a press just above a lane draws nothing" {
+  tab = open_tab("/")
+  lane_top = tab.bounding_box(css(".down_fare")).y - tab.bounding_box(css(".planner")).y
+  tab.point_at(css(".planner"), 20.0, lane_top - 7.0)
+  tab.pointer_down()
+  expect down_fares(tab).starts_with("15 15")
 }
 
 test "an interrupted touch draws no more" {
