@@ -11,7 +11,7 @@ It's written in Stet, whose pages are experimental. It has been tried only in Ch
 ## How to play
 
 1. **Draw the timetable.** Drag across the bars, or use the arrow keys, to set each hour's two fares and its trips. The forecast is a rehearsal of the whole day, and follows as you draw.
-2. **Book heavy loads** for a fee, and buy the weight to lift them in their hours. The forecast under the bars says whether they'll go.
+2. **Book heavy loads** for a fee, and buy the weight to lift them in their hours. The forecast under the bars says whether they'll go. Keep your usual timetable first, and one press puts the bars back afterward.
 3. **Open the line** and watch, or skip to evening. Any hour that isn't over can still be changed.
 4. **Build** reservoirs, larger cars and attractions in the morning. With a return tank, spare downhill weight hauls water back up.
 5. **Meet the council's seven goals.** Riders become regulars, and in the end the morning's bread lifts the evening's sightseers.
@@ -25,6 +25,7 @@ These hold for every timetable and every crowd, even if the timetable changes du
 - **Trips.** A trip starts only when the descending car outweighs the rising one by the railway's margin, water and any heavy load included. The operator adds the fewest whole buckets that achieve this. No car runs empty both ways, and no trip starts until the last is in.
 - **The stairs.** People take the stairs when the next car's fare and their wait exceed their limit, and only then. Nobody is carried, or stays in a queue, beyond their limit. A minute's wait counts as a cent, and once no car is left to come, everyone walks.
 - **The timetable.** The next car is the timetable's earliest once the cars are in, at its own hour's fares. Waiting for them to come in misses a car only if the timetable has changed since they left. An edit changes one setting of one hour, and Undo and Redo change no hour that they're told is past.
+- **The usual timetable.** Keeping remembers the whole timetable and changes nothing else in the game, so the same day is run. Building, booking and the night leave it alone. Going back gives the usual fares and trips from the hour that it's told on, leaves the earlier hours, and is offered just when that would change something.
 - **Loading.** A car that's due, and isn't still on the hill, is loaded. Riders board in turn, and unless a heavy load fills the rising car, nobody is left who had a place and could have been lifted in their turn. The return tank takes all that it can. No car, tank or reservoir is overfilled. A holdup is put down to the reservoir just when the car took no heavy load, and a whole tankful would have carried more riders.
 - **Heavy loads.** A load goes only if it's booked, in its own hour, once, and with no rider beside it. It goes on the first car that's due, isn't passed over, and can lift it. By closing time each booked load is in the books either as carried or as forfeited. Booking and canceling change nothing else, and the night clears the bookings.
 - **The run.** It grows by one on a day that carries all three loads, and any other day ends it. The seventh goal is met on the first night that the run is three or more.
@@ -54,9 +55,10 @@ Each night checks that the day is over, and was run with that morning's cars, re
 - That a day with nothing booked runs exactly as before. The claims above hold it to the same rules, and the totals of forty days are compared with those of the last build that had no loads.
 - That rides do make regulars, how fast habits grow and fade, the sum for balance, the ledger of past days, and that the game can be won.
 - That the forecast comes true, and the day keeps step with the clock. Both are checked after every event of every page test.
+- That the page keeps a usual timetable only at the player's press, and forgets it on starting over. That keeping leaves the clock and a half-played day alone, and that going back saves only the timetable, as one step for Undo.
 - That a past hour can't be changed, that nothing is built, booked or canceled once the line has opened, the minute at which the till shows a forfeit, what Undo and Redo bring back, two tabs at once, and all that the page draws and saves.
 
-The page tests' figures for day 1 were first worked out by a separate program, which isn't kept here. Those for heavy loads are the owner's.
+The page tests' figures for day 1 were first worked out by a separate program, which isn't kept here. Those for heavy loads and the usual timetable are the owner's.
 
 ## Heavy loads
 
