@@ -136,14 +136,15 @@ pub fn Game.back_to_usual(self, first_hour: Int) -> Timetable? {
     })
 
   claim if result is some(plan) {
-    @usual is some(kept) and every hour in 0..hour_count {
-      hour < first_hour or plan.hours[hour] == kept.hours[hour]
-    }
+    @usual is some(kept)
+      and every hour in 0..hour_count { hour < first_hour or plan.hours[hour] == kept.hours[hour] }
   }
 
   // What has already been run isn't rewritten.
   claim if result is some(plan) {
-    every hour in 0..hour_count { hour >= first_hour or plan.hours[hour] == @timetable.hours[hour] }
+    every hour in 0..hour_count {
+      hour >= first_hour or plan.hours[hour] == @timetable.hours[hour]
+    }
   }
 
   @timetable.changed_to(try @usual, first_hour)
