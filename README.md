@@ -24,24 +24,26 @@ These hold for every timetable and every crowd, even if the timetable changes du
 
 - **Trips.** A trip starts only when the descending car outweighs the rising one by the railway's margin, water and any heavy load included. The operator adds the fewest whole buckets that achieve this. No car runs empty both ways, and no trip starts until the last is in.
 - **The stairs.** People take the stairs when the next car's fare and their wait exceed their limit, and only then. Nobody is carried, or stays in a queue, beyond their limit. A minute's wait counts as a cent, and once no car is left to come, everyone walks.
-- **The timetable.** The next car is the timetable's earliest once the cars are in, at its own hour's fares. Waiting for them to come in misses a car only if the timetable has changed since they left. An edit changes one setting of one hour, and Undo and Redo change no hour that they're told is past.
-- **The usual timetable.** Keeping remembers the whole timetable and changes nothing else in the game, so the same day is run. Building, booking and the night leave it alone. Going back gives the usual fares and trips from the hour that it's told on, leaves the earlier hours, and is offered just when that would change something.
-- **Loading.** A car that's due, and isn't still on the hill, is loaded. Riders board in turn, and unless a heavy load fills the rising car, nobody is left who had a place and could have been lifted in their turn. The return tank takes all that it can. No car, tank or reservoir is overfilled. A holdup is put down to the reservoir just when the car took no heavy load, and a whole tankful would have carried more riders.
-- **Heavy loads.** A load goes only if it's booked, in its own hour, once, and with no rider beside it. It goes on the first car that's due, isn't passed over, and can lift it. By closing time each booked load is in the books either as carried or as forfeited. Booking and canceling change nothing else, and the night clears the bookings.
-- **The run.** It grows by one on a day that carries all three loads, and any other day ends it. The seventh goal is met on the first night that the run is three or more.
-- **Riders.** Each joins their own direction's queue at their own minute. From then on that very rider is waiting, or has ridden once, or has walked once. Nobody is waiting at closing time.
-- **Water.** Every bucket is accounted for. The spring gives its hourly due, and only what won't fit is spilled. The day's spring runs on for the eight hours of the night, up to the brim of that day's reservoir, and the next day opens with that water.
-- **Money.** A day's profit is its riders' fares and the fees of the loads that have gone, less the cost of its trips and half the fee of each load left at the end of its hour. A work can be built just when it's new, affordable and next in its line, so building never runs up a debt and nothing is paid for twice. At night, cash changes by just the day's profit and one grant for each goal that's met for the first time.
+- **The timetable.** The next car is the first on the timetable once the last trip is in, and charges its own hour's fares. A car is passed over only if the timetable was changed while that trip was on the hill. Setting a bar changes no other bar. Undo and Redo leave the hours that are over.
+- **The usual timetable.** Keeping remembers the whole timetable and changes nothing else in the game, so the same day is run. Building, booking and the night leave it alone. Going back restores the usual fares and trips from the present hour on, and leaves the earlier hours. It's possible exactly when it would change something.
+- **Loading.** A car that's due, and isn't still on the hill, is loaded. Riders board in turn, and unless a heavy load fills the rising car, nobody is left who had a place and could have been lifted in their turn. No car, tank or reservoir is overfilled.
+- **The return tank.** A trip that has one brings back all the water that it can. That the day's trips use the tank that you've built is only tested.
+- **Running short.** The day records a lack of water exactly when a car took no heavy load, and a full tank would have carried more riders. That the chart and the operator pass this on correctly is only tested.
+- **Heavy loads.** A load goes only if it's booked, in its own hour, once, and with no rider beside it. It goes on the first car that's due, isn't passed over, and can lift it. By closing time each booked load is in the books either as carried or as forfeited. Booking and canceling change nothing else, and the night clears the bookings. That the day is given the loads that you booked, at that day's hours, is only tested.
+- **Three days running.** Each day that carries all three loads adds one to the run, and any other day ends it. The seventh goal is met on the first night that the run is three or more.
+- **Riders.** Each joins their own direction's queue at their own minute. By closing time each has crossed exactly once, by car or by the stairs, and nobody is left waiting.
+- **Water.** Every bucket is accounted for. The spring gives its full flow each hour, and only what won't fit is spilled. It runs on at the day's rate for the eight hours of the night, until the reservoir is full, and the next day opens with that water.
+- **Money.** A day's profit is its riders' fares and the fees of the loads that have gone, less the cost of its trips and half the fee of each load left at the end of its hour. A work can be built exactly when you don't have it, can afford it, and have any work that must come first. So building never runs up a debt, and nothing is paid for twice. At night, cash changes by just the day's profit and one grant for each goal that's met for the first time.
 - **The books.** The whole day's report has the true profit, water, and numbers who rode and walked.
-- **Habits.** A crowd's regulars in an hour don't grow unless the report shows it riding in that hour or the next on either side.
-- **Starting over.** The page calls `start_over` only after a yes in a confirmation dialog.
+- **Habits.** A crowd gains no regulars in an hour unless the day's report shows it riding in that hour, the one before or the one after.
+- **Starting over.** New railway wipes your game only after you've said yes in a dialog.
 
 ### Where the proofs stop
 
-- They're about calls that return, and don't rule out a panic. The last one also trusts Stet's model of a page, and doesn't stop other code from replacing the save.
+- They're about calls that return, and don't rule out a panic. The one about starting over also trusts Stet's model of a page, and doesn't stop other code from replacing the save.
 - They take the game's numbers and tables as given: a bucket's weight, a trip's length and cost, the prices and grants, the loads' weights, fees and hours, the weather, what each work does and which must come first, and who comes with what weight and limit.
 - They take the verdict on whether each of the first six goals is met as given too.
-- Apart from starting over, they end at site/src/rules/. That the page gives the rules the right day, hour and timetable is only tested.
+- Apart from starting over, they end at site/src/rules/. That the page gives the rules the right day, hour and timetable, and so which hours count as over, is only tested.
 - They don't cover a save that was edited by hand, which may list a goal or a work twice. That such a repeat changes nothing is only tested.
 
 ### Checked as it runs
@@ -51,7 +53,7 @@ Each night checks that the day is over, and was run with that morning's cars, re
 ### Only tested
 
 - All that the proofs take as given, with each goal tried at its target and one short of it.
-- The figures for each hour and each crowd, the other shortages and the hours that they're shown in, the reservoir's level through the day, and how far short a load's best car is. These are compared with a plain model of a day, in site/src/rules/model.tests.
+- The figures for each hour and each crowd, which shortages the report shows and in which hours, the reservoir's level through the day, and how far short a load's best car is. These are compared with a plain model of a day, in site/src/rules/model.tests.
 - That a day with nothing booked runs exactly as before. The claims above hold it to the same rules, and the totals of forty days are compared with those of the last build that had no loads.
 - That rides do make regulars, how fast habits grow and fade, the sum for balance, the ledger of past days, and that the game can be won.
 - That the forecast comes true, and the day keeps step with the clock. Both are checked after every event of every page test.
