@@ -1,6 +1,6 @@
 // The figures that the page tests expect for day 1 were worked out apart from this program.
 import test_tabs { BrowserTab, css, open_blank_tab }
-import ./rules/timetable
+import ./rules/timetable { Setting, hour_count }
 
 // Opens a saved game. A field that the JSON leaves out is as in a new game.
 pub fn open_game(saved_json: Str) -> BrowserTab {
@@ -9,6 +9,84 @@ pub fn open_game(saved_json: Str) -> BrowserTab {
   tab.visit("/")
   tab
 }
+
+pub type Pointer = mouse | finger
+
+// A place in the window, in pixels from its top left corner.
+pub data Spot { x: F64, y: F64 }
+
+// Opens a game in a window of this size. For a finger, that's a touch screen.
+pub fn open_on(pointer: Pointer, width: Int, height: Int, saved_json: Str? = none) -> BrowserTab {
+  tab = open_blank_tab()
+  if pointer == :finger { tab.add_touch_screen() }
+  tab.resize(width, height)
+  tab.store(:local, "railway", saved_json)
+  tab.visit("/")
+  tab
+}
+
+pub fn middle(tab: BrowserTab, target: Str) -> Spot {
+  box = tab.bounding_box(target)
+  Spot { x: box.x + box.width / 2.0, y: box.y + box.height / 2.0 }
+}
+
+// Where the top of an hour's bar would be, if it had this value.
+pub fn bar_top(tab: BrowserTab, setting: Setting, hour: Int, value: Int) -> Spot {
+  lane = tab.bounding_box(css(".lane.{setting.name}"))
+  share = F64(setting.highest - value) / F64(setting.highest - setting.lowest)
+  Spot {
+    x: lane.x + lane.width * (F64(hour) + 0.5) / F64(hour_count),
+    y: lane.y + 1.0 + (lane.height - 2.0) * share,
+  }
+}
+
+// Scrolls the page until the target's middle is at this height in the window, or as near as it goes.
+pub fn scroll_to(tab: BrowserTab, target: Str, y: F64) {
+  tab.scroll_by(css(".almanac"), 0.0, middle(tab, target).y - y)
+}
+
+// A step has to name an element that isn't behind a dialog, and a place from that element's corner.
+fn from_foremost(tab: BrowserTab, spot: Spot) -> (Text, F64, F64) {
+  layers = [css("dialog[role=alertdialog]"), css("dialog")]
+  foremost = layers.first_where(layer => tab.is_visible(layer)) else css("html")
+  box = tab.bounding_box(foremost)
+  (foremost, spot.x - box.x, spot.y - box.y)
+}
+
+// These aim at the window, as a person does, and so don't follow an element that moves.
+pub fn press_at(tab: BrowserTab, pointer: Pointer, spot: Spot) {
+  (target, x, y) = from_foremost(tab, spot)
+  match pointer {
+    :mouse => {
+      tab.point_at(target, x, y)
+      tab.pointer_down()
+    }
+    :finger => tab.finger_down(target, x, y)
+  }
+}
+
+pub fn move_to(tab: BrowserTab, pointer: Pointer, spot: Spot) {
+  (target, x, y) = from_foremost(tab, spot)
+  match pointer {
+    :mouse => tab.point_at(target, x, y)
+    :finger => tab.finger_move(target, x, y)
+  }
+}
+
+pub fn let_go(tab: BrowserTab, pointer: Pointer) {
+  match pointer {
+    :mouse => tab.pointer_up()
+    :finger => tab.finger_up()
+  }
+}
+
+pub fn tap_at(tab: BrowserTab, pointer: Pointer, spot: Spot) {
+  press_at(tab, pointer, spot)
+  let_go(tab, pointer)
+}
+
+// How far down the page has been scrolled.
+pub fn scrolled(tab: BrowserTab) -> F64 { -tab.bounding_box(css("html")).y }
 
 // The day, the weather, the time and the cash.
 pub fn almanac(tab: BrowserTab) -> List<Text> { tab.texts(css(".almanac > *")) }
