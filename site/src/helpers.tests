@@ -20,6 +20,7 @@ pub fn open_on(pointer: Pointer, width: Int, height: Int, saved_json: Str? = non
   tab = open_blank_tab()
   if pointer == :finger { tab.add_touch_screen() }
   tab.resize(width, height)
+  tab.set_reduced_motion(true)  // Each step is quicker if the clouds and waves keep still.
   tab.store(:local, "railway", saved_json)
   tab.visit("/")
   tab
