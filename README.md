@@ -89,6 +89,14 @@ These must always hold:
 - The usual timetable changes only when the player keeps another or starts over.
 - Keeping changes nothing about how the day runs, and neither button books, cancels or costs anything.
 
+## The controls
+
+- **Dialogs.** A double click or tap that closes a dialog does just what a single one does. A press is taken as its second half if it comes within half a second, and within 10 px for a mouse or 40 px for a finger. Quick presses on the bars all count.
+
+These must always hold:
+
+- A bar changes only when the player aims at it, or uses a control that's meant to change it.
+
 ## What the owner has settled
 
 - People judge only the next car, so someone may walk at 06:50 who'd have taken a cheaper 07:15.

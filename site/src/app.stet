@@ -1,3 +1,4 @@
+import browser
 import widgets/dialog
 import widgets/shortcuts
 import widgets/toasts
@@ -10,6 +11,7 @@ import ./desk/masthead { Masthead }
 import ./desk/operator { Operator }
 import ./desk/outlook { Outlook }
 import ./desk/weighbridge { Weighbridge }
+import ./double_press
 import ./scene/scene { Scene }
 import ./session
 
@@ -33,7 +35,7 @@ fn run(action: Action) {
 }
 
 view Page() {
-  <main on.keydown={if @listener.press(event, commands) is some(action) { run(action) }}>
+  <main on.mount={double_press.guard(element)} on.keydown={if @listener.press(event, commands) is some(action) { run(action) }}>
     <Masthead on.help={run(:help)}/>
     if session.is_save_unreadable {
       <p class="alert danger unreadable" role="alert">
