@@ -1,6 +1,9 @@
 import random
 import test_tabs { BrowserTab, css, open_tab, wait }
-import ../helpers { almanac, open_game, outlook, play_for, tap_key }
+import ../helpers {
+  Spot, almanac, bar_top, bars, move_to, open_game, open_on, outlook, play_for, press_at, scroll_to,
+  scrolled, tap_at, tap_key,
+}
 import ../rules/timetable { Timetable }
 
 with test_tabs
@@ -177,4 +180,36 @@ test "however the day goes, Undo leads back to the morning's fares for the hours
   expect tab.texts(css(".down_fare .bar")) == past + List.filled(16 - hour, "15")
   press_to_the_end(tab, "Redo")
   expect down_fares(tab) == latest
+}
+
+test "a swipe up from the bars scrolls the page and changes nothing, and a tap sets one bar" {
+  set_time_limit(120s)
+  tab = open_on(:finger, 412, 780)
+  scroll_to(tab, css(".up_fare"), 600.0)
+  (start, before) = (bar_top(tab, :up_fare, 8, 30), scrolled(tab))
+  press_at(tab, :finger, start)
+  move_to(tab, :finger, Spot { ..start, y: start.y - 200.0 })
+  tab.finger_up()
+  expect bars(tab, "up_fare") == List.filled(16, "30") and tab.is_disabled("Undo")
+  expect scrolled(tab) > before + 100.0 and tab.stored(:local, "railway") is none
+  tab.reload()
+  expect outlook(tab)[0] == "$13.65"
+  scroll_to(tab, css(".up_fare"), 400.0)
+  tap_at(tab, :finger, bar_top(tab, :up_fare, 8, 50))
+  expect bars(tab, "up_fare").join(" ") == "30 ".repeat(8) + "50" + " 30".repeat(7)
+  expect outlook(tab)[0] == "$14.05"
+}
+
+test "a finger that's dragged level sets every hour, as one step, and doesn't scroll" {
+  set_time_limit(120s)
+  tab = open_on(:finger, 412, 780)
+  scroll_to(tab, css(".up_fare"), 400.0)
+  before = scrolled(tab)
+  press_at(tab, :finger, bar_top(tab, :up_fare, 0, 45))
+  move_to(tab, :finger, bar_top(tab, :up_fare, 15, 45))
+  tab.finger_up()
+  expect bars(tab, "up_fare") == List.filled(16, "45") and scrolled(tab) == before
+  expect outlook(tab) == ["$18.60", "100", "329", "34%"]
+  tab.tap("Undo")
+  expect bars(tab, "up_fare") == List.filled(16, "30") and tab.is_disabled("Undo")
 }
