@@ -1,0 +1,117 @@
+// What a finger does on the bars, whichever way it goes and however it ends.
+import random
+import test_tabs { BrowserTab, css }
+import ../helpers { Spot, bar_top, bars, move_to, open_on, press_at, scroll_to, scrolled }
+import ../rules/timetable { Setting, Timetable }
+
+with test_tabs
+
+// A phone on which there's both a step to undo and one to redo.
+fn open_edited() -> BrowserTab {
+  tab = open_on(:finger, 412, 780)
+  for _ in 0..2 { tab.press_in("Trips at 21:00", "up") }
+  tab.press("ctrl+z")
+  scroll_to(tab, css(".up_fare"), 400.0)
+  tab
+}
+
+// All that's shown, which includes whether Undo and Redo are on, and all that's saved.
+fn state(tab: BrowserTab) -> (Text, Text?) { (tab.screen(), tab.stored(:local, "railway")) }
+
+fn moved(spot: Spot, dx: F64, dy: F64) -> Spot { Spot { x: spot.x + dx, y: spot.y + dy } }
+
+// A setting and an hour that's well clear of either end.
+fn any_bar(seed: Int) -> (Setting, Int) {
+  var dice = random.new(seed)
+  (Setting.all[seed % 3], 5 + dice.below(6))
+}
+
+test "a finger that sets off up or down scrolls, and changes nothing wherever it goes next" {
+  set_time_limit(120s)
+  headings = [(0.0, -60.0), (0.0, 60.0), (35.0, -45.0), (-35.0, 45.0), (-5.0, -25.0), (2.0, 200.0)]
+  run = each(0..headings.size)
+  (setting, hour) = any_bar(run)
+  tab = open_edited()
+  (before, top) = (state(tab), scrolled(tab))
+  start = bar_top(tab, setting, hour, setting.lowest + setting.step)
+  turn = moved(start, headings[run].0, headings[run].1)
+  press_at(tab, :finger, start)
+  move_to(tab, :finger, turn)
+  move_to(tab, :finger, moved(turn, 90.0, 0.0))
+  tab.finger_up()
+  expect state(tab) == before and (scrolled(tab) - top) * headings[run].1 < 0.0
+}
+
+test "a finger that sets off sideways draws from the hour that it touched, and may go any way" {
+  set_time_limit(120s)
+  run = each(0..6)
+
+  // Half an hour is less than the browser needs to tell a scroll from a drag.
+  hours = [4.0, -4.0, 1.0, -2.0, 0.5, -0.5][run]
+  (setting, first) = any_bar(run)
+  tab = open_edited()
+  (before, top) = (bars(tab, setting.name), scrolled(tab))
+  level = setting.highest - setting.step
+  hour_width = tab.bounding_box(css(".up_fare")).width / 16.0
+  start = moved(bar_top(tab, setting, first, level), -hours.clamp(-0.3, 0.3) * hour_width, 0.0)
+  turn = moved(start, hours * hour_width, 0.0)
+  press_at(tab, :finger, start)
+  move_to(tab, :finger, turn)
+  move_to(tab, :finger, moved(turn, 0.0, -120.0))
+  if run % 2 == 0 { tab.finger_up() } else { tab.cancel_touch() }
+
+  last = first + (hours.to_int() else panic("not a number"))
+  var expected = copy before
+  for hour in min(first, last)..=max(first, last) { expected[hour] = "{level}" }
+  expected[last] = "{setting.highest}"
+  expect bars(tab, setting.name) == expected and scrolled(tab) == top
+  tab.press("ctrl+z")
+  expect bars(tab, setting.name) == before
+}
+
+type Ending = lifted | canceled | second_finger | dialog
+
+test "a touch that stays put changes nothing until it's lifted, or at all if it's interrupted" {
+  set_time_limit(120s)
+  (ending, wobble) = (each(Ending.all), each(0.0, 5.0))
+  (setting, hour) = any_bar(Int(ending))
+  tab = open_edited()
+  (saved, before) = (state(tab), bars(tab, setting.name))
+  start = bar_top(tab, setting, hour, setting.highest - setting.step)
+  press_at(tab, :finger, start)
+  move_to(tab, :finger, moved(start, wobble, wobble))
+  expect state(tab) == saved
+  match ending {
+    :lifted => tab.finger_up()
+    :canceled => tab.cancel_touch()
+    :second_finger => {
+      tab.finger_down(css(".up_fare"), 5.0, 5.0, finger: 2)
+      tab.finger_up(finger: 2)
+      tab.finger_up()
+    }
+    :dialog => {
+      tab.press("?")
+      tab.finger_up()
+      tab.press("escape")
+    }
+  }
+
+  var expected = copy before
+  if ending == :lifted { expected[hour] = "{setting.highest - setting.step}" }
+  expect bars(tab, setting.name) == expected
+  expect (state(tab).1 == saved.1) == (ending != :lifted)
+  expect tab.is_disabled("Redo") == (ending == :lifted)
+}
+
+test "a stray finger doesn't spoil a drag" {
+  set_time_limit(120s)
+  tab = open_on(:finger, 412, 780)
+  scroll_to(tab, css(".up_fare"), 400.0)
+  press_at(tab, :finger, bar_top(tab, :up_fare, 0, 45))
+  move_to(tab, :finger, bar_top(tab, :up_fare, 7, 45))
+  tab.finger_down(css(".up_fare"), 5.0, 5.0, finger: 2)
+  tab.finger_up(finger: 2)
+  move_to(tab, :finger, bar_top(tab, :up_fare, 15, 45))
+  tab.finger_up()
+  expect bars(tab, "up_fare") == List.filled(16, "45")
+}
