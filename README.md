@@ -91,6 +91,8 @@ These must always hold:
 
 ## The controls
 
+- **A finger on the bars** that sets off up or down scrolls the page. It changes no bar, saves nothing, and leaves Undo and Redo as they were. One that sets off sideways draws, starting with the hour that it first touched, and may then go any way. A tap sets one bar. A touch that's interrupted before it taps or draws changes nothing.
+- **Setting off** takes 10 px. A second finger or a dialog interrupts a touch that hasn't set off, and a second finger never sets a bar. A touch that stops a coasting page isn't a tap. A mouse or a pen draws from the moment that it's pressed.
 - **Dialogs.** A double click or tap that closes a dialog does just what a single one does. A press is taken as its second half if it comes within half a second, and within 10 px for a mouse or 40 px for a finger. Quick presses on the bars all count.
 
 These must always hold:

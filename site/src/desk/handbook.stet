@@ -72,6 +72,12 @@ pub view Handbook(on.close) {
       "tomorrow. On a bar, the arrow keys work too."
     </p>
     <p>
+      <strong>"On a touch screen, "</strong>
+      "a finger that sets off up or down scrolls the page, and changes no bar. One that sets off "
+      "sideways draws, starting with the hour that it first touched, and may then go any way. A tap "
+      "sets one bar. A touch that’s interrupted before it taps or draws changes nothing."
+    </p>
+    <p>
       <strong>"Keep as usual "</strong>
       "remembers all sixteen hours’ fares and trips, in place of any that you kept before. After "
       "you’ve redrawn an hour for a load, "

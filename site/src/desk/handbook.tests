@@ -53,3 +53,11 @@ test "the handbook explains the usual timetable's buttons" {
   )
   expect tab.has_text(css(".handbook"), "Back to usual puts the bars back at one press")
 }
+
+test "the handbook says what a finger does on the bars" {
+  tab = open_tab("/")
+  tab.press("?")
+  expect tab.has_text(css(".handbook"), "a finger that sets off up or down scrolls the page")
+  expect tab.has_text(css(".handbook"), "One that sets off sideways draws")
+  expect tab.has_text(css(".handbook"), "A tap sets one bar.")
+}

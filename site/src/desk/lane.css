@@ -1,4 +1,4 @@
-.lane { position: relative; height: 86px; margin-top: 16px; cursor: crosshair; touch-action: none; user-select: none }
+.lane { position: relative; height: 86px; margin-top: 16px; cursor: crosshair; touch-action: pan-y; user-select: none }
 .down_fare { --bar: var(--down) }
 .up_fare { --bar: var(--up) }
 .trips { --bar: var(--input); height: 36px }

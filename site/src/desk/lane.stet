@@ -1,11 +1,22 @@
 // One setting's sixteen hours, as a row of bars that can be drawn on or moved by the arrow keys.
+import browser
+import page
 import ../rules/timetable { Hour, Setting, clock_time, hour_count }
 import ../session
 import ../words { cents, signed }
 
+// A finger has set off once it's this many pixels from where it landed.
+const tap_slip = 10.0
+
 // A drag that's under way: its pointer, the hour that it last reached, and whether it has changed
 // anything yet.
 data Stroke { pointer: Int, hour: Hour, has_changed: Bool = false }
+
+// A finger that has landed on a lane, and may yet tap, draw or scroll.
+data Landing { at: PointerEvent, can_tap: Bool = true }
+
+// The lanes share this, so that a second finger on any of them interrupts the first.
+var landing: Landing? = none
 
 pub fn describe(setting: Setting, value: Int) -> Text {
   if setting == :trips { "{value}" } else { cents(value) }
@@ -13,6 +24,52 @@ pub fn describe(setting: Setting, value: Int) -> Text {
 
 pub view Lane(setting: Setting, edit chosen: Hour) {
   var stroke: Stroke? = none
+
+  fn land(pointer: PointerEvent) {
+    if pointer.button != 0 { return }
+    @landing = none
+    if not pointer.touch { return begin(pointer) }
+    if is_first_finger(pointer) { @landing = Landing { at: pointer } }
+  }
+
+  fn slide(pointer: PointerEvent) {
+    if landing_of(pointer) is some(landed) {
+      (dx, dy) = (pointer.client_x - landed.at.client_x, pointer.client_y - landed.at.client_y)
+      if dx.hypot(dy) < tap_slip { return }
+      @landing = none
+      if dx.abs() > dy.abs() { begin(landed.at) }
+    }
+
+    draw(pointer)
+  }
+
+  fn lift(pointer: PointerEvent) {
+    if landing_of(pointer) is some(landed) and landed.can_tap { begin(landed.at) }
+    if @stroke?.pointer == pointer.id { choose(@chosen) }
+    forget(pointer)
+  }
+
+  fn forget(pointer: PointerEvent) {
+    @landing = none
+    if @stroke?.pointer == pointer.id { @stroke = none }
+  }
+
+  fn begin(pointer: PointerEvent) {
+    @stroke = Stroke { pointer: pointer.id, hour: hour_at(pointer) }
+    draw(pointer)
+  }
+
+  // The browser decides for itself whether a finger scrolls, and may do so later than `slide`.
+  fn listen_for_scrolling(lane: HTMLElement) {
+    lane.on_touchmove(touch => if @stroke is not none { touch.prevent_default() }, passive: false)
+
+    // A touch can't be canceled if it has stopped a page that was still coasting, and that's no
+    // tap.
+    lane.on_touchstart(
+      touch => if edit @landing is some(landed) { landed.can_tap = touch.cancelable },
+      passive: false,
+    )
+  }
 
   // A quick drag skips over hours, so this fills in all that lie since the last one.
   fn draw(pointer: PointerEvent) {
@@ -52,17 +109,11 @@ pub view Lane(setting: Setting, edit chosen: Hour) {
 
   <div
     class="hours lane {setting.name}"
-    on.pointerdown={
-      if event.button != 0 { return }
-      @stroke = Stroke { pointer: event.id, hour: hour_at(event) }
-      draw(event)
-    }
-    on.pointermove={draw(event)}
-    on.pointerup={
-      if @stroke is not none { choose(@chosen) }
-      @stroke = none
-    }
-    on.pointercancel={@stroke = none}
+    on.mount={listen_for_scrolling(element)}
+    on.pointerdown={land(event)}
+    on.pointermove={slide(event)}
+    on.pointerup={lift(event)}
+    on.pointercancel={forget(event)}
   >
     <div class="zero" style.bottom="{height_of(setting, 0)}%"></div>
     for hour in 0..hour_count {
@@ -94,6 +145,15 @@ pub view Lane(setting: Setting, edit chosen: Hour) {
       </div>
     }
   </div>
+}
+
+fn is_first_finger(pointer: PointerEvent) -> Bool {
+  event_of(pointer.handle)?.as<browser.PointerEvent>()?.is_primary == true
+}
+
+// A dialog that has opened over a finger has interrupted it.
+fn landing_of(pointer: PointerEvent) -> Landing? {
+  if @landing?.at.id == pointer.id and not page.exists("dialog[open]") { @landing } else { none }
 }
 
 // How far up the lane a value is, as a percentage.

@@ -75,6 +75,7 @@ test "a press just above a lane draws nothing" {
 test "an interrupted touch draws no more" {
   tab = open_tab("/")
   tab.finger_down(css(".down_fare"), 5.0, 1.0)
+  tab.finger_move(css(".down_fare"), 25.0, 1.0)
   tab.cancel_touch()
   point(tab, 3, 0.0)
   expect down_fares(tab).starts_with("70 15 15 15 15")
