@@ -1,5 +1,5 @@
 // The figures that the page tests expect for day 1 were worked out apart from this program.
-import test_tabs { BrowserTab, css, open_blank_tab }
+import test_tabs { BoundingBox, BrowserTab, css, open_blank_tab }
 import ./rules/timetable { Setting, hour_count }
 
 // Opens a saved game. A field that the JSON leaves out is as in a new game.
@@ -110,4 +110,29 @@ pub fn bars(tab: BrowserTab, setting: Str) -> List<Text> { tab.texts(css(".{sett
 // Presses a key some number of times.
 pub fn tap_key(tab: BrowserTab, target: Str, key: Str, times: Int) {
   for _ in 0..times { tab.press_in(target, key) }
+}
+
+// Drags across all of a setting's bars at one height in the window, some hours at each move. Gives
+// the places that the bars moved to along the way, of which there should be none.
+pub fn drag_level(
+  tab: BrowserTab,
+  pointer: Pointer,
+  setting: Setting,
+  value: Int,
+  hours_a_move: Int = 1,
+) -> List<BoundingBox> {
+  lane = css(".lane.{setting.name}")
+  (first, last) = (bar_top(tab, setting, 0, value), bar_top(tab, setting, hour_count - 1, value))
+  var places: List<BoundingBox> = [tab.bounding_box(lane)]
+  press_at(tab, pointer, first)
+  for hour in hours_a_move..hour_count by hours_a_move {
+    places.push(tab.bounding_box(lane))
+    x = first.x + (last.x - first.x) * F64(hour) / F64(hour_count - 1)
+    move_to(tab, pointer, Spot { x, y: first.y })
+  }
+
+  places.push(tab.bounding_box(lane))
+  let_go(tab, pointer)
+  places.push(tab.bounding_box(lane))
+  places.filter(place => place != places[0])
 }
