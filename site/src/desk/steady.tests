@@ -1,6 +1,13 @@
 // The bars stay where they are while they're drawn on, and a sum stays on one line.
-import test_tabs { BrowserTab, css }
-import ../helpers { Pointer, bars, drag_level, open_on, outlook, scroll_to }
+import json
+import random
+import test_tabs { BrowserTab, css, wait }
+import ../helpers {
+  Pointer, bar_top, bars, drag_level, move_to, open_on, outlook, press_at, scroll_to,
+}
+import ../rules/charter { Goal }
+import ../rules/timetable { Service, Setting, Timetable }
+import ../rules/works { Work }
 
 with test_tabs
 
@@ -26,4 +33,102 @@ test "the bars never move on the way to a loss of $150.55, which is on one line"
   expect figures[0].height == figures[1].height
     and not tab.overflows_horizontally(css(".outlook dd"))
   expect figures[0].x + figures[0].width + 8.0 <= figures[1].x
+}
+
+// The narrowest and widest window of each layout, and some at random in between.
+fn widths(seed: Int) -> List<Int> {
+  var dice = random.new(seed)
+  [320, 340, 560, 561, 960, 961] + List.filled_by(5, i => 320 + i * 170 + dice.below(170))
+}
+
+// Between them these give large losses and profits, goals that are met and missed, and no cars.
+const services: List<Service> = [
+  Service { down_fare: 15, up_fare: 30, trips: 3 },
+  Service { down_fare: -25, up_fare: -25, trips: 6 },
+  Service { down_fare: -25, up_fare: 70, trips: 2 },
+  Service { down_fare: 70, up_fare: 70, trips: 0 },
+]
+
+// A thriving railway that has met the goals before `next`, and runs one service all day.
+fn thriving(next: Goal, service: Service) -> Text {
+  plan = Timetable { hours: List.filled(16, service) }
+  `{"day_number": 30, "water": 900, "run": 2, "booked": ["piano", "boiler", "bell"], `
+    + "\"built\": {json.encode(Work.all)}, \"goals_met\": {json.encode(Goal.all[..Int(next)])}, "
+    + "\"habits\": \{\"strengths\": {json.encode(List.filled(192, 100))}}, "
+    + "\"timetable\": {json.encode(plan)}}"
+}
+
+fn has_sums_on_one_line(tab: BrowserTab) -> Bool {
+  figures = tab.bounding_boxes(css(".outlook dd"))
+  figures.all(figure => figure.height < 30.0 and figure.y == figures[0].y)
+    and not tab.overflows_horizontally(css(".outlook, .outlook :is(dl, dd)"))
+}
+
+test "no timetable moves the bars or breaks a sum, at any width and whichever goal is next" {
+  set_time_limit(120s)
+  next = each(Goal.all)
+  tab = open_on(Pointer.all[Int(next) % 2], 320, 800)
+  var places = Map<Int, F64>()
+  for service in services {
+    tab.store(:local, "railway", thriving(next, service))
+    for width in widths(Int(next)) {
+      tab.resize(width, 800)
+      y = tab.bounding_box(css(".down_fare")).y
+      expect (width, y) == (width, places.get_or_insert(width, y))
+      expect has_sums_on_one_line(tab)
+    }
+  }
+}
+
+test "nor does the day's going by, as the till gains a digit" {
+  set_time_limit(120s)
+  pointer = each(Pointer.all)
+  tab = open_on(pointer, 320, 800, `{"day_number": 2, "cash": 99990}`)
+  tab.set_frame_rate(4)
+
+  // About here the top bar goes from two rows to one.
+  near_a_wrap = List.filled_by(30, i => 700 + i * 5) + List.filled_by(36, i => 1000 + i * 5)
+  var places = Map<Int, F64>()
+  for minutes in [1, 30] {
+    tab.press("p")
+    wait(250ms * minutes)
+    tab.press("p")
+    for width in widths(0) + near_a_wrap {
+      tab.resize(width, 800)
+      y = tab.bounding_box(css(".down_fare")).y
+      expect (width, y) == (width, places.get_or_insert(width, y))
+    }
+  }
+
+  expect tab.texts(css(".cash")) == ["$1,000.80"]
+}
+
+test "a level drag is level and moves nothing, however far the page is scrolled" {
+  set_time_limit(120s)
+  (pointer, width, height) = each((Pointer.mouse, 1280, 700), (Pointer.finger, 412, 900))
+
+  // The last of these is as far as the page goes, so it would scroll back if it got any shorter.
+  (setting, y) = each((Setting.down_fare, F64(height) - 50.0), (Setting.trips, -999.0))
+  tab = open_on(pointer, width, height)
+  tab.click("Look at 17:00")
+  scroll_to(tab, css(".lane.{setting.name}"), y)
+  expect drag_level(tab, pointer, setting, 0, hours_a_move: 3) == []
+  expect bars(tab, setting.name) == List.filled(16, "0")
+}
+
+test "the notice of an unreadable save doesn't move the bars as it goes" {
+  set_time_limit(120s)
+  tab = open_on(:mouse, 1280, 800, "nonsense")
+  expect tab.is_visible(css(".unreadable"))
+  expect drag_level(tab, :mouse, :up_fare, 45, hours_a_move: 3) == []
+  expect bars(tab, "up_fare") == List.filled(16, "45") and not tab.is_visible(css(".unreadable"))
+}
+
+test "a level drag is level even if something else scrolls the page" {
+  tab = open_on(:mouse, 1280, 600)
+  (first, last) = (bar_top(tab, :up_fare, 0, 45), bar_top(tab, :up_fare, 15, 45))
+  press_at(tab, :mouse, first)
+  scroll_to(tab, css(".up_fare"), first.y - 20.0)
+  move_to(tab, :mouse, last)
+  expect bar_top(tab, :up_fare, 15, 45) != last and bars(tab, "up_fare") == List.filled(16, "45")
 }
