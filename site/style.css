@@ -19,6 +19,10 @@
 }
 
 html, body { background: var(--paper) }
+
+/* A scrollbar that came or went during a drag would move the bars. */
+html { scrollbar-gutter: stable }
+
 h1, h2, h3 { font-family: var(--font-heading); margin: 0 }
 p { margin: 0 }
 

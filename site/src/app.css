@@ -8,6 +8,7 @@ main { max-width: 1560px; margin: 0 auto; padding: 0 20px 24px }
 }
 
 .unreadable { margin-bottom: 12px }
+.unreadable.over { visibility: hidden }
 .column { display: grid; grid-template-columns: minmax(0, 1fr); gap: 12px }
 .picture { position: relative; padding: 0; overflow: hidden }
 

@@ -35,14 +35,12 @@ fn run(action: Action) {
 }
 
 view Page() {
-  <main on.mount={double_press.guard(element)} on.keydown={if @listener.press(event, commands) is some(action) { run(action) }}>
+  <main
+    on.mount={double_press.guard(element)}
+    on.keydown={if @listener.press(event, commands) is some(action) { run(action) }}
+  >
     <Masthead on.help={run(:help)}/>
-    if session.is_save_unreadable {
-      <p class="alert danger unreadable" role="alert">
-        "Your saved railway couldn’t be read, so this is a new one. Try reloading first. If you "
-        "play on, this one will be saved in its place."
-      </p>
-    }
+    <UnreadableSave key={session.current.day_number}/>
     <div class="layout">
       <div class="column">
         <div class="panel picture">
@@ -64,6 +62,23 @@ view Page() {
     <tooltips.Tooltips/>
     <toasts.ToastList/>
   </main>
+}
+
+// The first edit ends the notice, so it leaves its room for that day, or the bars would jump.
+view UnreadableSave() {
+  var has_shown = false
+
+  if session.is_save_unreadable or @has_shown {
+    <p
+      class="alert danger unreadable"
+      class.over={not session.is_save_unreadable}
+      role="alert"
+      on.mount={@has_shown = true}
+    >
+      "Your saved railway couldn’t be read, so this is a new one. Try reloading first. If you "
+      "play on, this one will be saved in its place."
+    </p>
+  }
 }
 
 view Welcome() {

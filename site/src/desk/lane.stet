@@ -8,9 +8,9 @@ import ../words { cents, signed }
 // A finger has set off once it's this many pixels from where it landed.
 const tap_slip = 10.0
 
-// A drag that's under way: its pointer, the hour that it last reached, and whether it has changed
-// anything yet.
-data Stroke { pointer: Int, hour: Hour, has_changed: Bool = false }
+// A drag that's under way: its pointer, where in the window the lane's top was as it began, the
+// hour that it last reached, and whether it has changed anything yet.
+data Stroke { pointer: Int, top: F64, hour: Hour, has_changed: Bool = false }
 
 // A finger that has landed on a lane, and may yet tap, draw or scroll.
 data Landing { at: PointerEvent, can_tap: Bool = true }
@@ -45,7 +45,7 @@ pub view Lane(setting: Setting, edit chosen: Hour) {
 
   fn lift(pointer: PointerEvent) {
     if landing_of(pointer) is some(landed) and landed.can_tap { begin(landed.at) }
-    if @stroke?.pointer == pointer.id { choose(@chosen) }
+    if @stroke?.pointer == pointer.id { focus_in_place(pointer, @chosen) }
     forget(pointer)
   }
 
@@ -55,7 +55,12 @@ pub view Lane(setting: Setting, edit chosen: Hour) {
   }
 
   fn begin(pointer: PointerEvent) {
-    @stroke = Stroke { pointer: pointer.id, hour: hour_at(pointer) }
+    @stroke = Stroke {
+      pointer: pointer.id,
+      top: pointer.client_y - pointer.y,
+      hour: hour_at(pointer),
+    }
+
     draw(pointer)
   }
 
@@ -78,11 +83,12 @@ pub view Lane(setting: Setting, edit chosen: Hour) {
     hour = hour_at(pointer)
     first = if hour > last.hour { last.hour + 1 } else { hour }
     final = if hour < last.hour { last.hour - 1 } else { hour }
+
+    // Measuring from where the lane was keeps a level drag level, even if the page is scrolled.
+    value = value_at(setting, (pointer.client_y - last.top) / pointer.height)
     var has_changed = last.has_changed
     for each_hour in first..=final {
-      if session.set(setting, each_hour, value_at(setting, pointer), is_continued: has_changed) {
-        has_changed = true
-      }
+      if session.set(setting, each_hour, value, is_continued: has_changed) { has_changed = true }
     }
 
     @stroke = Stroke { ..last, hour, has_changed }
@@ -151,6 +157,12 @@ fn is_first_finger(pointer: PointerEvent) -> Bool {
   event_of(pointer.handle)?.as<browser.PointerEvent>()?.is_primary == true
 }
 
+// `Window.focus` would scroll a bar that's near the window's edge away from the pointer.
+fn focus_in_place(pointer: PointerEvent, hour: Hour) {
+  lane = event_of(pointer.handle)?.current_target?.as<Element>() else return
+  lane.query_selector_all(".hour")[hour].focus(prevent_scroll: true)
+}
+
 // A dialog that has opened over a finger has interrupted it.
 fn landing_of(pointer: PointerEvent) -> Landing? {
   if @landing?.at.id == pointer.id and not page.exists("dialog[open]") { @landing } else { none }
@@ -165,8 +177,9 @@ fn hour_at(pointer: PointerEvent) -> Hour {
   (pointer.x / pointer.width * F64(hour_count)).floor().to_int_clamped(0, hour_count - 1)
 }
 
-fn value_at(setting: Setting, pointer: PointerEvent) -> Int {
+// `depth` is 0 at the top of the lane, and 1 at the bottom.
+fn value_at(setting: Setting, depth: F64) -> Int {
   steps = (setting.highest - setting.lowest) / setting.step
-  nearest = ((1.0 - pointer.y / pointer.height) * F64(steps)).round().to_int_clamped(0, steps)
+  nearest = ((1.0 - depth) * F64(steps)).round().to_int_clamped(0, steps)
   setting.lowest + nearest * setting.step
 }

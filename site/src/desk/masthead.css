@@ -15,7 +15,10 @@ h1 { font-size: 24px; color: var(--primary-text) }
 .almanac { display: flex; flex: 1; align-items: center; gap: 16px; font-size: 16px; white-space: nowrap; font-variant-numeric: tabular-nums }
 .weather { display: inline-flex; align-items: center; gap: 5px }
 .controls { display: flex; align-items: center; gap: 8px }
-.play { min-width: 136px }
+
+/* These have room to spare, so that the bar doesn't gain a row and move the page as the day runs. */
+.cash { min-width: 10ch }
+.play { min-width: max(136px, 9.25em) }
 
 /* On a narrow screen the title scrolls away, and the controls stay. */
 @media (max-width: 960px) {
@@ -25,5 +28,6 @@ h1 { font-size: 24px; color: var(--primary-text) }
 
 @media (max-width: 560px) {
   .almanac, .controls { flex-basis: 100%; justify-content: space-between; gap: 6px }
+  .cash { min-width: 0 }
   .play { flex: 1; min-width: 0 }
 }

@@ -5,4 +5,4 @@ h3 { font-size: 15px }
 p { min-height: 2lh }
 @media (max-width: 960px) { p { min-height: 3lh } }
 @media (max-width: 560px) { p { min-height: 4lh; font-size: 13px } }
-@media (width < 340px) { p { min-height: 5lh } }
+@media (width < 360px) { p { min-height: 5lh } }

@@ -20,7 +20,16 @@ fn keep_as_usual() {
   if session.keep_as_usual() { toasts.show("Kept as your usual timetable.", kind: :success) }
 }
 
+// How much of the planner lies above the foot of the window.
+fn height_in_sight(press: PointerEvent) -> F64 {
+  min(press.height, press.y + F64(Window.size().1) - press.client_y)
+}
+
 pub view Planner() {
+  // What's under the bars changes height as they're drawn on. If that left the page too short for
+  // how far it's scrolled, it would scroll back, and take the bars with it.
+  var least_height = 0.0
+
   <Offers/>
   <div class="usual">
     <button class="small" disabled={not session.can_keep} on.click={keep_as_usual()}>
@@ -30,7 +39,11 @@ pub view Planner() {
       "Back to usual"
     </button>
   </div>
-  <div class="planner">
+  <div
+    class="planner"
+    style.min-height="{@least_height}px"
+    on.pointerdown={@least_height = height_in_sight(event)}
+  >
     <div class="history">
       <button
         class="ghost icon small"

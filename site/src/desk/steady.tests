@@ -38,7 +38,7 @@ test "the bars never move on the way to a loss of $150.55, which is on one line"
 // The narrowest and widest window of each layout, and some at random in between.
 fn widths(seed: Int) -> List<Int> {
   var dice = random.new(seed)
-  [320, 340, 560, 561, 960, 961] + List.filled_by(5, i => 320 + i * 170 + dice.below(170))
+  [320, 340, 360, 560, 561, 960, 961] + List.filled_by(5, i => 320 + i * 170 + dice.below(170))
 }
 
 // Between them these give large losses and profits, goals that are met and missed, and no cars.

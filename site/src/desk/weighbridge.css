@@ -9,3 +9,11 @@
 .margin { background: repeating-linear-gradient(135deg, var(--input) 0 2px, transparent 2px 5px) }
 
 .water { background: var(--water) }
+
+/* Here it's above the bars, so it has to be as tall with no trip as with one. */
+@media (max-width: 560px) {
+  .weighbridge { min-height: 110px }
+  .caption small { flex-basis: 100% }
+}
+
+@media (width < 340px) { .weighbridge { min-height: 128px } }
