@@ -100,6 +100,7 @@ These must always hold:
 
 - A bar changes only when the player aims at it, or uses a control that's meant to change it.
 - A level drag sets every hour that it crosses, and that isn't over, to the same value.
+- From 320 px wide up, the page never scrolls sideways, and every control in the top bar is wholly on the screen.
 
 ## What the owner has settled
 

@@ -1,5 +1,5 @@
 .builder { display: grid; gap: 14px }
-ul { display: grid; grid-template-columns: repeat(auto-fill, minmax(280px, 1fr)); gap: 8px; margin: 6px 0 0; padding: 0; list-style: none }
+ul { display: grid; grid-template-columns: repeat(auto-fill, minmax(min(280px, 100%), 1fr)); gap: 8px; margin: 6px 0 0; padding: 0; list-style: none }
 
 li {
   display: grid;

@@ -28,6 +28,21 @@ h1 { font-size: 24px; color: var(--primary-text) }
 
 @media (max-width: 560px) {
   .almanac, .controls { flex-basis: 100%; justify-content: space-between; gap: 6px }
+  .almanac { flex-wrap: wrap; row-gap: 0 }
   .cash { min-width: 0 }
   .play { flex: 1; min-width: 0 }
+}
+
+/* On a phone every button is at least 44 px each way, and the speeds take no more than that. */
+@media (max-width: 560px) and (pointer: coarse) {
+  .controls button { min-width: 44px; min-height: 44px }
+  .segmented { gap: 0; padding: 0 }
+  .segmented button { padding-inline: 0 }
+}
+
+/* The main button gets the room that's left, and at the narrowest its words take two lines. */
+@media (width < 400px) {
+  .controls { gap: 4px }
+  .play { padding: 0 4px; font-size: 14px; line-height: 1; white-space: normal }
+  .play :global(svg) { display: none }
 }
