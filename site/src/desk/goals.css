@@ -2,7 +2,7 @@
 
 /* A card can be above the bars, so its height mustn't follow the forecast. The badge's column has
    room for its longest words, and a target's figures stay on one line. */
-header { display: grid; grid-template-columns: 1fr 8.5em; align-items: center; gap: 8px }
+header { display: grid; grid-template-columns: 1fr 120px; align-items: center; gap: 8px }
 .badge { justify-self: end; white-space: nowrap }
 h3 { font-size: 15px }
 
