@@ -1,0 +1,42 @@
+import json
+import test_tabs { BrowserTab, css }
+import ../helpers { Pointer, almanac, open_on }
+import ../rules/timetable { Service, Timetable }
+
+with test_tabs
+
+// Whether the target is wholly within both the window and the part of the books that shows.
+fn is_in_sight(tab: BrowserTab, target: Str, window_height: Int) -> Bool {
+  (box, books) = (tab.bounding_box(target), tab.bounding_box(css("dialog")))
+  max(books.y, 0.0) <= box.y
+    and box.y + box.height <= min(books.y + books.height, F64(window_height))
+}
+
+// This day meets the first two goals, which are the last that are left.
+fn winning_day() -> Text {
+  plan = Timetable { hours: List.filled(16, Service { down_fare: -25, up_fare: 45, trips: 4 }) }
+  `{"goals_met": ["thrift", "dividend", "crowds", "harmony", "haulage"], `
+    + "\"timetable\": {json.encode(plan)}}"
+}
+
+test "on a short screen the game's ending opens in sight, and scrolling reaches Next morning" {
+  set_time_limit(120s)
+  (pointer, width, height) =
+    each((Pointer.mouse, 1280, 590), (Pointer.finger, 412, 660), (Pointer.finger, 844, 390))
+  tab = open_on(pointer, width, height, winning_day())
+  tab.click("Skip to evening")
+  for part in ["dialog h2", ".finale svg", ".finale h3"] {
+    expect is_in_sight(tab, css(part), height)
+  }
+
+  tab.scroll_by(css("dialog"), 0.0, 1000.0)
+  expect is_in_sight(tab, "Next morning", height)
+}
+
+test "on a phone held sideways, day 1's books open at their top, and Enter brings day 2" {
+  tab = open_on(:finger, 844, 390)
+  tab.tap("Skip to evening")
+  expect is_in_sight(tab, css("dialog h2", text: "Day 1 is done"), 390)
+  tab.press("enter")
+  expect almanac(tab) == ["Day 2", "Fair", "06:00", "$38.65"]
+}
