@@ -1,5 +1,5 @@
 import json
-import test_tabs { BrowserTab, css }
+import test_tabs { BrowserTab, css, wait }
 import ../helpers { Pointer, almanac, open_on }
 import ../rules/timetable { Service, Timetable }
 
@@ -39,4 +39,37 @@ test "on a phone held sideways, day 1's books open at their top, and Enter bring
   expect is_in_sight(tab, css("dialog h2", text: "Day 1 is done"), 390)
   tab.press("enter")
   expect almanac(tab) == ["Day 2", "Fair", "06:00", "$38.65"]
+}
+
+test "the books open at their top night after night, however the day ends" {
+  set_time_limit(120s)
+  (width, height) = each((320, 480), (844, 300), (1280, 400))
+  tab = open_on(:mouse, width, height, winning_day())
+  tab.set_frame_rate(4)
+  tab.click("10×")
+  for day, ending in ["button", "key", "clock"] {
+    match ending {
+      "button" => tab.click("Skip to evening")
+      "key" => tab.press("e")
+      else => {
+        tab.press("p")
+        wait(26s)
+      }
+    }
+
+    expect is_in_sight(tab, css("dialog h2", text: "Day {day + 1} is done"), height)
+    tab.scroll_by(css("dialog"), 0.0, 1000.0)
+    expect not is_in_sight(tab, css("dialog h2"), height)
+    tab.press("enter")
+  }
+
+  expect almanac(tab)[0] == "Day 4"
+}
+
+test "the other dialogs open at their top too" {
+  tab = open_on(:mouse, 844, 300)
+  tab.press("?")
+  expect is_in_sight(tab, css("dialog h2"), 300)
+  tab.click("New railway")
+  expect tab.bounding_box(css("dialog[role=alertdialog] h2")).y >= 0.0
 }
