@@ -95,6 +95,7 @@ These must always hold:
 - **Setting off** takes 10 px. A second finger or a dialog interrupts a touch that hasn't set off, and a second finger never sets a bar. A touch that stops a coasting page isn't a tap. A mouse or a pen draws from the moment that it's pressed.
 - **The bars keep still** while they're drawn on, at any width, so whatever is above them has the same height for every timetable. The notice of an unreadable save leaves its room empty for the rest of that day. If the page is scrolled in mid-drag, heights count from where the bars were as it began. A sum stays on one line with its sign.
 - **Dialogs.** A double click or tap that closes a dialog does just what a single one does. A press is taken as its second half if it comes within half a second, and within 10 px for a mouse or 40 px for a finger. Quick presses on the bars all count.
+- **The evening's books** open at their top every night, and Enter brings the next morning.
 
 These must always hold:
 

@@ -15,7 +15,11 @@ pub view EveningReport(evening: Evening) {
   live is_finale = not evening.goals.is_empty()
     and Goal.all.all(goal => evening.morning.goals_met.has(goal) or evening.goals.has(goal))
 
+  // Next morning takes the focus so that Enter presses it, which scrolls the books to their foot.
+  task open_at_top { Window.scroll("evening", 0, 0) }
+
   <dialog.AlertDialog
+    id="evening"
     class="evening"
     aria-label="The day's books"
     on.close={session.back_to_morning()}
