@@ -132,3 +132,16 @@ test "a level drag is level even if something else scrolls the page" {
   move_to(tab, :mouse, last)
   expect bar_top(tab, :up_fare, 15, 45) != last and bars(tab, "up_fare") == List.filled(16, "45")
 }
+
+test "advice that gains a line beside the bars doesn't scroll them" {
+  set_time_limit(120s)
+  tab = open_on(:mouse, 1130, 400, `{"day_number": 2}`)
+  scroll_to(tab, css(".operator"), each(-10.0, 10.0, 30.0))
+  var heights = List<F64>()
+  for trips in [0, 3] {
+    expect drag_level(tab, :mouse, :trips, trips, hours_a_move: 15) == []
+    heights.push(tab.bounding_box(css(".operator")).height)
+  }
+
+  expect heights[0] != heights[1]
+}
