@@ -27,6 +27,9 @@ main { max-width: 1560px; margin: 0 auto; padding: 0 20px 24px }
   }
 }
 
+/* Beside the bars, the browser mustn't scroll the page to follow advice that grows or shrinks. */
+@media (width > 960px) { .column:first-child { overflow-anchor: none } }
+
 @media (max-width: 960px) {
   main { padding: 0 8px 16px }
   .layout { grid-template-columns: minmax(0, 1fr); gap: 12px }
