@@ -10,7 +10,7 @@ It's written in Stet, whose pages are experimental. It has been tried only in Ch
 
 ## How to play
 
-1. **Draw the timetable.** Drag across the bars, or use the arrow keys, to set each hour's two fares and its trips. The forecast is a rehearsal of the whole day, and follows as you draw.
+1. **Draw the timetable.** Drag across the bars, or use the arrow keys, to set each hour's two fares and its trips. On a touch screen, drag sideways or tap, since a swipe up or down scrolls. The forecast is a rehearsal of the whole day, and follows as you draw.
 2. **Book heavy loads** for a fee, and buy the weight to lift them in their hours. The forecast under the bars says whether they'll go. Keep your usual timetable first, and one press puts the bars back afterward.
 3. **Open the line** and watch, or skip to evening. Any hour that isn't over can still be changed.
 4. **Build** reservoirs, larger cars and attractions in the morning. With a return tank, spare downhill weight hauls water back up.
@@ -59,8 +59,9 @@ Each night checks that the day is over, and was run with that morning's cars, re
 - That the forecast comes true, and the day keeps step with the clock. Both are checked after every event of every page test.
 - That the page keeps a usual timetable only at the player's press, and forgets it on starting over. That keeping leaves the clock and a half-played day alone, and that going back saves only the timetable, as one step for Undo.
 - That a past hour can't be changed, that nothing is built, booked or canceled once the line has opened, the minute at which the till shows a forfeit, what Undo and Redo bring back, two tabs at once, and all that the page draws and saves.
+- All of "The controls", below. Those tests run in Chromium, with its imitation of a touch screen, at some dozens of widths and in one set of fonts. A touch that stops a coasting page was tried only by hand, and a pen not at all.
 
-The page tests' figures for day 1 were first worked out by a separate program, which isn't kept here. Those for heavy loads and the usual timetable are the owner's.
+The page tests' figures for day 1 were first worked out by a separate program, which isn't kept here. Those for heavy loads, the usual timetable and the controls are the owner's.
 
 ## Heavy loads
 
@@ -121,12 +122,21 @@ These must always hold:
 - The game is saved in the browser as it stands each morning, with the latest timetable. The ledger keeps 100 days.
 - If the save can't be read, the page says so and offers a new game. Playing on moves the old save to the storage key `railway.unread`.
 - A tab that has missed another's change to the timetable takes that one, and drops the edit that it was making.
-- Undo reaches back to the morning, for the hours that aren't over.
+- Undo changes only the hours that aren't over, and goes no further back than the morning.
+
+## Limits
+
+The owner has accepted these.
+
+- Undo keeps the last 1,000 steps.
+- Undo changes only the timetable, whichever tab is showing.
+- Forced high-contrast colors blank the bars and most charts.
 
 ## The code
 
 - site/src/rules/ is the game, with no vars or views. Start at trips.stet and day.stet.
 - site/src/session.stet has the state and the clock.
+- site/src/double_press.stet drops the rest of a double click or tap that closed a dialog.
 - site/src/scene/ draws the hill in SVG, and site/src/desk/ has the controls and charts.
 
 It uses Stet's look, icons, tabs, dialog, toasts, tooltips, shortcuts, extra/data_table and extra/undo. The timetable's bars are written by hand, since one stroke has to set many hours, which no slider does. So are the charts, for which there's no part.
