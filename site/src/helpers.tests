@@ -41,7 +41,8 @@ pub fn bar_top(tab: BrowserTab, setting: Setting, hour: Int, value: Int) -> Spot
   }
 }
 
-// Scrolls the page until the target's middle is at this height in the window, or as near as it goes.
+// Scrolls the page until the target's middle is at this height in the window, or as near as it
+// goes.
 pub fn scroll_to(tab: BrowserTab, target: Str, y: F64) {
   tab.scroll_by(css(".almanac"), 0.0, middle(tab, target).y - y)
 }
