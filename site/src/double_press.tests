@@ -1,8 +1,9 @@
 import test_tabs { BrowserTab, css, wait }
 import ./helpers {
-  Pointer, Spot, almanac, bar_top, bars, middle, open_on, outlook, scroll_to, tap_at,
+  Pointer, Spot, almanac, bar_top, bars, middle, move_to, open_on, outlook, press_at, scroll_to,
+  tap_at,
 }
-import ./rules/timetable { Setting, Timetable }
+import ./rules/timetable { Hour, Setting, Timetable }
 
 with test_tabs
 
@@ -111,4 +112,98 @@ test "quick presses on the bars all count" {
     tap_at(tab, pointer, bar_top(tab, :up_fare, 3, fare))
     expect bars(tab, "up_fare")[3] == "{fare}"
   }
+}
+
+fn swipe_up(tab: BrowserTab, start: Spot, distance: F64) {
+  press_at(tab, :finger, start)
+  move_to(tab, :finger, Spot { x: start.x, y: start.y - distance })
+  tab.finger_up()
+}
+
+// The uphill fares of a new game, with some hours changed.
+fn fares_with(fare: Int, first: Hour, last: Hour) -> List<Text> {
+  List.filled_by(16, hour => if first <= hour <= last { "{fare}" } else { "30" })
+}
+
+// A phone on which the target will lie under the middle of a dialog.
+fn open_phone(target: Str, width: Int = 412, height: Int = 780) -> BrowserTab {
+  tab = open_on(:finger, width, height)
+  scroll_to(tab, target, F64(height) * 0.6)
+  tab
+}
+
+test "a tap sets a bar where a touch in the handbook was swiped or canceled" {
+  set_time_limit(120s)
+  is_swiped = each(true, false)
+  tab = open_phone(css(".up_fare"))
+  spot = bar_top(tab, :up_fare, 8, 50)
+  tab.press("?")
+  if is_swiped {
+    swipe_up(tab, spot, 200.0)
+  } else {
+    press_at(tab, :finger, spot)
+    tab.cancel_touch()
+  }
+
+  tab.press("escape")
+  wait(5s)
+  tap_at(tab, :finger, spot)
+  expect bars(tab, "up_fare") == fares_with(50, 8, 8)
+  expect outlook(tab) == ["$14.05", "106", "323", "37%"]
+}
+
+test "a drag draws from where the handbook was swiped" {
+  set_time_limit(120s)
+  tab = open_phone(css(".up_fare"))
+  spot = bar_top(tab, :up_fare, 8, 50)
+  tab.press("?")
+  swipe_up(tab, spot, 200.0)
+  tab.press("escape")
+  wait(5s)
+  press_at(tab, :finger, bar_top(tab, :up_fare, 8, 45))
+  move_to(tab, :finger, bar_top(tab, :up_fare, 15, 45))
+  tab.finger_up()
+  expect bars(tab, "up_fare") == fares_with(45, 8, 15)
+  expect outlook(tab) == ["$16.05", "106", "323", "38%"]
+  tab.tap("Undo")
+  expect is_as_new(tab) and outlook(tab)[0] == "$13.65"
+}
+
+test "a tap books the piano where the handbook was swiped a minute before" {
+  set_time_limit(120s)
+  tab = open_phone("Book the piano")
+  spot = middle(tab, "Book the piano")
+  tab.press("?")
+  swipe_up(tab, spot, 200.0)
+  tab.press("escape")
+  wait(1m)
+  tap_at(tab, :finger, spot)
+  expect tab.is_visible("Cancel the piano") and outlook(tab)[0] == "$9.65"
+}
+
+test "a tap sets a bar where the evening's books were swiped" {
+  set_time_limit(120s)
+  tab = open_phone(css(".up_fare"), width: 844, height: 390)
+  spot = bar_top(tab, :up_fare, 8, 50)
+  tab.press("e")
+  swipe_up(tab, spot, 100.0)
+  tab.press("enter")
+  expect almanac(tab) == ["Day 2", "Fair", "06:00", "$38.65"] and outlook(tab)[0] == "$14.10"
+  wait(5s)
+  tap_at(tab, :finger, spot)
+  expect bars(tab, "up_fare") == fares_with(50, 8, 8)
+  expect outlook(tab) == ["$14.30", "108", "331", "39%"]
+}
+
+test "a double tap on Next morning redraws no bar after the books were swiped to their foot" {
+  set_time_limit(120s)
+  tab = open_on(:finger, 844, 390)
+  scroll_to(tab, css(".up_fare"), 320.0)
+  tab.press("e")
+  swipe_up(tab, Spot { x: 422.0, y: 320.0 }, 280.0)
+  (spot, lane) = (middle(tab, "Next morning"), tab.bounding_box(css(".up_fare")))
+  expect lane.y < spot.y < lane.y + lane.height
+  for _ in 0..2 { tap_at(tab, :finger, spot) }
+  expect almanac(tab)[0] == "Day 2" and outlook(tab)[0] == "$14.10"
+  expect is_as_new(tab) and tab.is_disabled("Undo")
 }
