@@ -1,7 +1,7 @@
 import test_tabs { BrowserTab, css, wait }
 import ./helpers {
-  Pointer, Spot, almanac, bar_top, bars, middle, move_to, open_on, outlook, press_at, scroll_to,
-  tap_at,
+  Pointer, Spot, almanac, bar_top, bars, let_go, middle, move_to, open_on, outlook, press_at,
+  scroll_to, scrolled, tap_at,
 }
 import ./rules/timetable { Hour, Setting, Timetable }
 
@@ -206,4 +206,91 @@ test "a double tap on Next morning redraws no bar after the books were swiped to
   for _ in 0..2 { tap_at(tab, :finger, spot) }
   expect almanac(tab)[0] == "Day 2" and outlook(tab)[0] == "$14.10"
   expect is_as_new(tab) and tab.is_disabled("Undo")
+}
+
+type Dialog = handbook | books | question
+
+fn open_by_key(tab: BrowserTab, dialog: Dialog) {
+  tab.press(if dialog == :books { "e" } else { "?" })
+  if dialog == :question { tab.press_in("New railway", "enter") }
+}
+
+fn close_by_key(tab: BrowserTab, dialog: Dialog) {
+  if dialog == :question { tab.press("escape") }
+  tab.press("escape")
+}
+
+// Ways in which a press that began on a dialog can end, without having closed it.
+table Ending        | pointer: Pointer {
+  clicked           | :mouse
+  dragged           | :mouse
+  let_go_beside     | :mouse
+  tapped            | :finger
+  swiped            | :finger
+  slid_sideways     | :finger
+  canceled          | :finger
+  canceled_later    | :finger
+  joined_by_another | :finger
+}
+
+// Opens a dialog, presses it, and closes it by a key, either after the press has ended or before.
+fn press_on_dialog(tab: BrowserTab, dialog: Dialog, spot: Spot, ending: Ending) {
+  open_by_key(tab, dialog)
+  press_at(tab, ending.pointer, spot)
+  is_closed_first = ending is :let_go_beside | :canceled_later | :joined_by_another
+  if is_closed_first { close_by_key(tab, dialog) }
+  match ending {
+    :dragged | :swiped => move_to(tab, ending.pointer, Spot { x: spot.x, y: spot.y - 100.0 })
+    :slid_sideways => move_to(tab, :finger, Spot { x: spot.x - 60.0, y: spot.y })
+    :let_go_beside => move_to(tab, :mouse, Spot { x: 5.0, y: spot.y })
+    :joined_by_another => {
+      tab.finger_down(css("html"), spot.x + 20.0, spot.y + scrolled(tab), finger: 2)
+      tab.finger_up(finger: 2)
+    }
+    else => {}
+  }
+
+  if ending is :canceled | :canceled_later {
+    tab.cancel_touch()
+  } else {
+    let_go(tab, ending.pointer)
+  }
+
+  if not is_closed_first { close_by_key(tab, dialog) }
+}
+
+test "a press counts just over half a second after one on a dialog, however that one ended" {
+  set_time_limit(120s)
+  (ending, dialog) = (each(Ending.all), each(Dialog.all))
+  is_on_bar = (Int(ending) + Int(dialog)) % 2 == 0
+
+  // This window is wider than the page, so a mouse can be let go beside it.
+  tab = open_on(ending.pointer, 1700, 500)
+  scroll_to(tab, if is_on_bar { css(".up_fare") } else { "Book the piano" }, 250.0)
+  spot = if is_on_bar { bar_top(tab, :up_fare, 2, 50) } else { middle(tab, "Book the piano") }
+  press_on_dialog(tab, dialog, spot, ending)
+  wait(501ms)
+  expect is_as_new(tab) and not tab.is_visible("Cancel the piano")
+  tap_at(tab, ending.pointer, spot)
+  expect bars(tab, "up_fare") == fares_with(if is_on_bar { 50 } else { 30 }, 2, 2)
+  expect tab.is_visible("Cancel the piano") == not is_on_bar
+}
+
+test "the half second runs from the end of the closing press, and no dropped press adds to it" {
+  set_time_limit(120s)
+  (pointer, gap) = (each(Pointer.all), each(499ms, 501ms))
+  has_press_between = each(false, true)
+  tab = open_on(pointer, 900, 600)
+  scroll_to(tab, css(".up_fare"), 400.0)
+  spot = bar_top(tab, :up_fare, 0, 50)  // That's outside the handbook, so a press closes it.
+  tab.press("?")
+  press_at(tab, pointer, spot)
+  wait(300ms)
+  let_go(tab, pointer)
+  wait(300ms)
+  if has_press_between { tap_at(tab, pointer, spot) }
+  wait(gap - 300ms)
+  tap_at(tab, pointer, spot)
+  expect not tab.is_visible(css("dialog"))
+  expect bars(tab, "up_fare") == fares_with(if gap > 500ms { 50 } else { 30 }, 0, 0)
 }
