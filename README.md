@@ -95,11 +95,12 @@ These must always hold:
 - **A finger on the bars** that sets off up or down scrolls the page. It changes no bar, saves nothing, and leaves Undo and Redo as they were. One that sets off sideways draws, starting with the hour that it first touched, and may then go any way. A tap sets one bar. A touch that's interrupted before it taps or draws changes nothing.
 - **Setting off** takes 10 px. A second finger or a dialog interrupts a touch that hasn't set off, and a second finger never sets a bar. A touch that stops a coasting page isn't a tap. A mouse or a pen draws from the moment that it's pressed.
 - **The bars keep still** while they're drawn on, at any width, so whatever is above them has the same height for every timetable. The notice of an unreadable save leaves its room empty for the rest of that day. If the page is scrolled in mid-drag, heights count from where the bars were as it began. A sum stays on one line with its sign.
-- **Dialogs.** A double click or tap that closes a dialog does just what a single one does. A press is taken as its second half if it comes within half a second, and within 10 px for a mouse or 40 px for a finger. Quick presses on the bars all count.
+- **Dialogs.** A double click or tap that closes a dialog does just what a single one does. A press is taken as its second half only if it comes within half a second of the first being let go, and within 10 px for a mouse or 40 px for a finger. Any later press counts, however the earlier one ended and however the dialog was closed. A touch that scrolls or is canceled is never the first of two. Quick presses on the bars all count.
 - **The evening's books** open at their top every night, and Enter brings the next morning.
 
 These must always hold:
 
+- A press is never ignored because of one that ended more than half a second before.
 - A bar changes only when the player aims at it, or uses a control that's meant to change it.
 - A level drag sets every hour that it crosses, and that isn't over, to the same value.
 - From 320 px wide up, the page never scrolls sideways, and every control in the top bar is wholly on the screen.

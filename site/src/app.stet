@@ -36,7 +36,7 @@ fn run(action: Action) {
 
 view Page() {
   <main
-    on.mount={double_press.guard(element)}
+    on.mount={double_press.guard()}
     on.keydown={if @listener.press(event, commands) is some(action) { run(action) }}
   >
     <Masthead on.help={run(:help)}/>

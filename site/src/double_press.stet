@@ -9,36 +9,47 @@ const mouse_slip = 10.0
 const finger_slip = 40.0
 
 // `dialogs` is how many were open as the press began.
-data Press { x: F64, y: F64, dialogs: Int }
+data Press { pointer: Int, x: F64, y: F64, dialogs: Int }
 
-// The latest press that counted, for as long as it could be the first of two.
+// The latest press, if it counted. It may be canceled, or end where the page can't hear it.
 var latest: Press? = none
+
+// A press that has just been let go, and so could be the first of two. Only `remember` sets this.
+var first_half: Press? = none
 var is_dropping = false
 
-// Hears each press in `root` before the element that it lands on does.
-pub fn guard(root: HTMLElement) {
-  root.on_pointerdown(event => begin(event), capture: true)
-  root.on_pointerup(_ => if not @is_dropping { forget_soon() }, capture: true)
-  root.on_mousedown(event => drop_if_unwanted(event), capture: true)
-  root.on_click(event => drop_if_unwanted(event), capture: true)
+// Hears each press before the element that it lands on does.
+pub fn guard() {
+  window.on_pointerdown(event => begin(event), capture: true)
+  window.on_pointerup(event => lift(event), capture: true)
+  window.on_mousedown(event => drop_if_unwanted(event), capture: true)
+  window.on_click(event => drop_if_unwanted(event), capture: true)
 }
 
 fn begin(event: browser.PointerEvent) {
   dialogs = Window.find("dialog[open]", "open").size
   slip = if event.pointer_type == "mouse" { mouse_slip } else { finger_slip }
-  @is_dropping = @latest is some(first)
+  @is_dropping = @first_half is some(first)
     and dialogs < first.dialogs
     and (event.client_x - first.x).hypot(event.client_y - first.y) <= slip
-  if @is_dropping { return event.stop_propagation() }
-  forget_soon.stop()
-  @latest = Press { x: event.client_x, y: event.client_y, dialogs }
+  if @is_dropping {
+    @latest = none
+    return event.stop_propagation()
+  }
+
+  @latest = Press { pointer: event.pointer_id, x: event.client_x, y: event.client_y, dialogs }
 }
 
-action forget_soon() {
+fn lift(event: browser.PointerEvent) {
+  if @latest is some(press) and press.pointer == event.pointer_id { remember(press) }
+}
+
+action remember(press: Press) {
   restart if running
 
+  @first_half = press
   await sleep(longest_gap)
-  @latest = none
+  @first_half = none
 }
 
 fn drop_if_unwanted(event: MouseEvent) {
