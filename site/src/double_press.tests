@@ -294,3 +294,15 @@ test "the half second runs from the end of the closing press, and no dropped pre
   expect not tab.is_visible(css("dialog"))
   expect bars(tab, "up_fare") == fares_with(if gap > 500ms { 50 } else { 30 }, 0, 0)
 }
+
+test "a finger that rests on the handbook as Escape closes it doesn't press the Undo beneath" {
+  tab = open_on(:finger, 412, 780)
+  tab.press_in("Trips at 21:00", "up")
+  scroll_to(tab, "Undo", 400.0)
+  spot = middle(tab, "Undo")
+  tab.press("?")
+  press_at(tab, :finger, spot)
+  tab.press("escape")
+  tab.finger_up()
+  expect bars(tab, "trips")[15] == "4"
+}
