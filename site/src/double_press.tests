@@ -61,7 +61,12 @@ fn open_dialog(tab: BrowserTab, exit: Exit) -> Spot {
   }
 }
 
-// What's shown, saved and focused after some presses on an exit that has `beneath` under it.
+// What's shown, saved and focused.
+fn state(tab: BrowserTab) -> List<Text> {
+  [tab.screen(), tab.stored(:local, "railway") else "", tab.texts(css(":focus")).join("")]
+}
+
+// The state after some presses on an exit that has `beneath` under it.
 fn after_pressing(pointer: Pointer, exit: Exit, beneath: Str, times: Int) -> List<Text> {
   tab = open_on(pointer, 900, 600)
   y = open_dialog(tab, exit).y
@@ -75,11 +80,7 @@ fn after_pressing(pointer: Pointer, exit: Exit, beneath: Str, times: Int) -> Lis
     wait(150ms)
   }
 
-  outcome: List<Text> = [
-    tab.screen(),
-    tab.stored(:local, "railway") else "",
-    tab.texts(css(":focus")).join(""),
-  ]
+  outcome = state(tab)
   tab.close()
   outcome
 }
@@ -305,4 +306,35 @@ test "a finger that rests on the handbook as Escape closes it doesn't press the 
   tab.press("escape")
   tab.finger_up()
   expect bars(tab, "trips")[15] == "4"
+}
+
+test "a press that outlasts its dialog does nothing to what's beneath, and the next one counts" {
+  set_time_limit(120s)
+  (pointer, dialog) = (each(Pointer.all), each(Dialog.all))
+  beneath = each("Book the piano", css(".weights"))
+  tab = open_on(pointer, 1280, 500)
+  scroll_to(tab, beneath, 250.0)
+  spot = middle(tab, beneath)
+  open_by_key(tab, dialog)
+  press_at(tab, pointer, spot)
+  close_by_key(tab, dialog)
+  before = state(tab)
+  let_go(tab, pointer)
+  expect state(tab) == before
+  wait(501ms)
+  tap_at(tab, pointer, spot)
+  expect tab.screen() != before[0]
+}
+
+test "a press that a dialog opens over does nothing to that dialog" {
+  set_time_limit(120s)
+  (pointer, exit) = (each(Pointer.all), each(Exit.next_morning, Exit.outside_handbook))
+  tab = open_on(pointer, 900, 600)
+  spot = open_dialog(tab, exit)
+  tab.press("escape")
+  press_at(tab, pointer, spot)
+  _ = open_dialog(tab, exit)
+  before = state(tab)
+  let_go(tab, pointer)
+  expect tab.is_visible(css("dialog")) and state(tab) == before
 }
