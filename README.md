@@ -95,7 +95,7 @@ These must always hold:
 - **A finger on the bars** that sets off up or down scrolls the page. It changes no bar, saves nothing, and leaves Undo and Redo as they were. One that sets off sideways draws, starting with the hour that it first touched, and may then go any way. A tap sets one bar. A touch that's interrupted before it taps or draws changes nothing.
 - **Setting off** takes 10 px. A second finger or a dialog interrupts a touch that hasn't set off, and a second finger never sets a bar. A touch that stops a coasting page isn't a tap. A mouse or a pen draws from the moment that it's pressed.
 - **The bars keep still** while they're drawn on, at any width, so whatever is above them has the same height for every timetable. The notice of an unreadable save leaves its room empty for the rest of that day. If the page is scrolled in mid-drag, heights count from where the bars were as it began. A sum stays on one line with its sign.
-- **Dialogs.** A double click or tap that closes a dialog does just what a single one does. A press is taken as its second half only if it comes within half a second of the first being let go, and within 10 px for a mouse or 40 px for a finger. Any later press counts, however the earlier one ended and however the dialog was closed. A touch that scrolls or is canceled is never the first of two. Quick presses on the bars all count.
+- **Dialogs.** A double click or tap that closes a dialog does just what a single one does. A press is taken as its second half only if it comes within half a second of the first being let go, and within 10 px for a mouse or 40 px for a finger. Any later press counts, however the earlier one ended and however the dialog was closed. A touch that scrolls or is canceled is never the first of two. Quick presses on the bars all count. A press that's down as a dialog closes or opens clicks nothing when it's let go.
 - **The evening's books** open at their top every night, and Enter brings the next morning.
 
 These must always hold:
@@ -137,7 +137,7 @@ The owner has accepted these.
 
 - site/src/rules/ is the game, with no vars or views. Start at trips.stet and day.stet.
 - site/src/session.stet has the state and the clock.
-- site/src/double_press.stet drops the rest of a double click or tap that closed a dialog.
+- site/src/double_press.stet drops the rest of a double click or tap that closed a dialog, and of a press that was down as one closed or opened.
 - site/src/scene/ draws the hill in SVG, and site/src/desk/ has the controls and charts.
 
 It uses Stet's look, icons, tabs, dialog, toasts, tooltips, shortcuts, extra/data_table and extra/undo. The timetable's bars are written by hand, since one stroke has to set many hours, which no slider does. So are the charts, for which there's no part.

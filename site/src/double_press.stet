@@ -1,5 +1,6 @@
 // Drops the rest of a double click or tap whose first press closed a dialog, since it was aimed at
-// the dialog. Stet does that for a button that was beneath, but not for the bars or the chart.
+// the dialog. Stet does that for a button that was beneath, but not for the bars or the chart. Also
+// drops the rest of a press that was down as a dialog closed or opened.
 import browser
 
 const longest_gap = 500ms
@@ -26,8 +27,10 @@ pub fn guard() {
   window.on_click(event => drop_if_unwanted(event), capture: true)
 }
 
+fn open_dialogs() -> Int { Window.find("dialog[open]", "open").size }
+
 fn begin(event: browser.PointerEvent) {
-  dialogs = Window.find("dialog[open]", "open").size
+  dialogs = open_dialogs()
   slip = if event.pointer_type == "mouse" { mouse_slip } else { finger_slip }
   @is_dropping = @first_half is some(first)
     and dialogs < first.dialogs
@@ -41,7 +44,11 @@ fn begin(event: browser.PointerEvent) {
 }
 
 fn lift(event: browser.PointerEvent) {
-  if @latest is some(press) and press.pointer == event.pointer_id { remember(press) }
+  press = copy @latest else return
+  if press.pointer != event.pointer_id { return }
+
+  // A tap clicks what's under the finger as it lifts, which may not be what it landed on.
+  if open_dialogs() == press.dialogs { remember(press) } else { @is_dropping = true }
 }
 
 action remember(press: Press) {
