@@ -59,7 +59,7 @@ Each night checks that the day is over, and was run with that morning's cars, re
 - That the forecast comes true, and the day keeps step with the clock. Both are checked after every event of every page test.
 - That the page keeps a usual timetable only at the player's press, and forgets it on starting over. That keeping leaves the clock and a half-played day alone, and that going back saves only the timetable, as one step for Undo.
 - That a past hour can't be changed, that nothing is built, booked or canceled once the line has opened, the minute at which the till shows a forfeit, what Undo and Redo bring back, two tabs at once, and all that the page draws and saves.
-- All of "The controls", below. Those tests run in Chromium, with its imitation of a touch screen, at some dozens of widths and in one set of fonts. A touch that stops a coasting page was tried only by hand, and a pen not at all.
+- All of "The controls", below. Those tests run in Chromium, with its imitation of a touch screen, at some dozens of widths and in one set of fonts. A touch that stops a coasting page, and a press after a dialog was flung or right-clicked, were tried only by hand, and a pen not at all.
 
 The page tests' figures for day 1 were first worked out by a separate program, which isn't kept here. Those for heavy loads, the usual timetable and the controls are the owner's.
 
@@ -100,7 +100,7 @@ These must always hold:
 
 These must always hold:
 
-- A press is never ignored because of one that ended more than half a second before.
+- A press is never ignored because of one that ended more than half a second before. A touch on a page that's still coasting isn't ignored, since it stops the page.
 - A bar changes only when the player aims at it, or uses a control that's meant to change it.
 - A level drag sets every hour that it crosses, and that isn't over, to the same value.
 - From 320 px wide up, the page never scrolls sideways, and every control in the top bar is wholly on the screen.
