@@ -2,7 +2,7 @@ import json
 import random
 import test_tabs { BrowserTab, css, open_tab, wait }
 import ./helpers { almanac, bars, open_game, outlook, play_for, tap_key }
-import ./rules/timetable { Service }
+import ./rules/samples { all_day }
 
 with test_tabs
 
@@ -86,8 +86,8 @@ test "a tab that missed another's save drops its day when the timetable is edite
 
 test "a tab that missed another's timetable doesn't write its own over it" {
   tab = open_tab("/")
-  theirs = Timetable { hours: List.filled(16, Service { down_fare: -10, up_fare: 50, trips: 6 }) }
-  tab.store(:local, "railway", "\{\"timetable\": {json.encode(theirs)}}", is_heard: false)
+  theirs = json.fill(`{"timetable": ?}`, all_day(-10, 50, 6))
+  tab.store(:local, "railway", theirs, is_heard: false)
   tab.press_in("Trips at 21:00", "up")
   tab.reload()
   expect bars(tab, "up_fare") == List.filled(16, "50")

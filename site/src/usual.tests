@@ -113,8 +113,8 @@ test "case 6: going back puts back every setting, as one step for Undo and Redo"
 }
 
 test "case 7: an old save has no usual timetable, and starting over forgets one" {
-  hours = List.filled(16, `{"down_fare": -5, "up_fare": 45, "trips": 4}`).join(", ")
-  tab = open_game("\{\"day_number\": 4, \"cash\": 900, \"timetable\": \{\"hours\": [{hours}]}}")
+  hours = List.filled(16, json.fill_raw(`{"down_fare": -5, "up_fare": 45, "trips": 4}`))
+  tab = open_game(json.fill(`{"day_number": 4, "cash": 900, "timetable": {"hours": ?}}`, hours))
   expect almanac(tab) == ["Day 4", "Rain", "06:00", "$9.00"]
   expect bars(tab, "up_fare") == List.filled(16, "45") and enabled(tab) == ["Keep as usual"]
   tab.click("Keep as usual")

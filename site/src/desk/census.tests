@@ -19,7 +19,7 @@ test "a day's rides become the next day's regulars" {
 test "a house goes up for every 25 regulars" {
   expect open_tab("/", browser: "new").count(css(".house")) == 5
   strengths = List.filled_by(192, slot => if slot < 6 { 109 } else { 0 })
-  tab = open_game("\{\"habits\": \{\"strengths\": {json.encode(strengths)}}}")
+  tab = open_game(json.fill(`{"habits": {"strengths": ?}}`, strengths))
   tab.click("Town")
   expect tab.texts(css(".regulars")) == ["60 regulars"] and tab.count(css(".house")) == 7
 

@@ -1,7 +1,7 @@
 import json
 import test_tabs { BrowserTab, css, wait }
 import ../helpers { Pointer, almanac, open_on }
-import ../rules/timetable { Service, Timetable }
+import ../rules/samples { generous }
 
 with test_tabs
 
@@ -14,9 +14,7 @@ fn is_in_sight(tab: BrowserTab, target: Str, window_height: Int) -> Bool {
 
 // This day meets the first two goals, which are the last that are left.
 fn winning_day() -> Text {
-  plan = Timetable { hours: List.filled(16, Service { down_fare: -25, up_fare: 45, trips: 4 }) }
-  `{"goals_met": ["thrift", "dividend", "crowds", "harmony", "haulage"], `
-    + "\"timetable\": {json.encode(plan)}}"
+  json.fill(`{"goals_met": ?, "timetable": ?}`, Goal.all[2..], generous())
 }
 
 test "on a short screen the game's ending opens in sight, and scrolling reaches Next morning" {

@@ -2,15 +2,14 @@ import json
 import random
 import test_tabs { BrowserTab, css, open_tab }
 import ../helpers { almanac, open_game }
-import ../rules/timetable { Service, Timetable, hour_count }
+import ../rules/samples { generous }
 import ../rules/works { Work }
 
 with test_tabs
 
-// On day 1 this carries 332 riders, among them 42 loads of stone, at a loss of $21.70.
-fn generous() -> Text {
-  service = Service { down_fare: -25, up_fare: 45, trips: 4 }
-  json.encode(Timetable { hours: List.filled(hour_count, service) })
+// Opens a day 1 that will meet the first two goals.
+fn open_generous(goals_met: [Goal] = [], built: [Work] = []) -> BrowserTab {
+  open_game(json.fill(`{"goals_met": ?, "built": ?, "timetable": ?}`, goals_met, built, generous()))
 }
 
 test "each goal is measured against the forecast" {
@@ -33,7 +32,7 @@ test "each goal is measured against the forecast" {
 }
 
 test "goals that are met pay their grants, and the next one takes their place" {
-  tab = open_game("\{\"timetable\": {generous()}}")
+  tab = open_generous()
   expect tab.texts(css(".next-goal .badge")) == ["$15 due tonight"]
   tab.click("Skip to evening")
   expect tab.texts(css("dialog .alert")) == [
@@ -47,8 +46,7 @@ test "goals that are met pay their grants, and the next one takes their place" {
 }
 
 test "the last goal is celebrated once, and the game goes on" {
-  met = `["custom", "thrift", "dividend", "crowds", "harmony", "haulage"]`
-  tab = open_game("\{\"goals_met\": {met}, \"timetable\": {generous()}}")
+  tab = open_generous(goals_met: [:custom, :thrift, :dividend, :crowds, :harmony, :haulage])
   tab.click("Skip to evening")
   expect tab.has_text(css(".finale"), "You met every goal in 1 day.")
   tab.click("Next morning")
@@ -58,15 +56,13 @@ test "the last goal is celebrated once, and the game goes on" {
 }
 
 test "a goal that's listed four times in a save isn't four goals" {
-  met = `["thrift", "thrift", "thrift", "thrift"]`
-  tab = open_game("\{\"goals_met\": {met}, \"timetable\": {generous()}}")
+  tab = open_generous(goals_met: [:thrift, :thrift, :thrift, :thrift])
   tab.click("Skip to evening")
   expect tab.count(css("dialog .alert")) == 2 and tab.count(css(".finale")) == 0
 }
 
 fn evening_after(goals_met: List<Goal>, built: List<Work>) -> Text {
-  lists = "\"goals_met\": {json.encode(goals_met)}, \"built\": {json.encode(built)}"
-  tab = open_game("\{{lists}, \"timetable\": {generous()}}")
+  tab = open_generous(goals_met, built)
   tab.click("Skip to evening")
   tab.texts(css("dialog, .outlook, .next-goal")).join("\n")
 }
@@ -85,15 +81,21 @@ test "a save that repeats its goals and works plays as one that doesn't" {
 // A save from before there were loads, with six goals met and the weight to lift anything.
 fn old_winner() -> BrowserTab {
   strengths = List.filled_by(192, slot => if slot / 16 == 3 { 300 } else { 0 })
-  plan = Timetable {
-    hours: List.filled(hour_count, Service { down_fare: -25, up_fare: 70, trips: 2 }),
-  }
-
-  open_game(
-    `{"day_number": 30, "cash": 100000, "water": 900, "built": ["saloon_cars", "mill_pond", "return_tank"], `
-      + `"goals_met": ["custom", "ballast", "thrift", "dividend", "crowds", "harmony"], `
-      + "\"habits\": \{\"strengths\": {json.encode(strengths)}}, \"timetable\": {json.encode(plan)}}"
+  hours = List.filled(16, json.fill_raw(`{"down_fare": -25, "up_fare": 70, "trips": 2}`))
+  save = json.fill(
+    `
+      {
+        "day_number": 30, "cash": 100000, "water": 900,
+        "built": ["saloon_cars", "mill_pond", "return_tank"],
+        "goals_met": ["custom", "ballast", "thrift", "dividend", "crowds", "harmony"],
+        "habits": {"strengths": ?}, "timetable": {"hours": ?}
+      }
+      `,
+    strengths,
+    hours,
   )
+
+  open_game(save)
 }
 
 fn cents_in(amount: Str) -> Int {

@@ -59,7 +59,7 @@ fn fill_tables(tab: BrowserTab, size: Int) -> List<Text> {
     profit: 0,
   })
 
-  var game = json.decode<Game>("\{\"day_number\": {size + 1}, \"history\": {json.encode(history)}}")
+  var game = json.decode<Game>(json.fill(`{"day_number": ?, "history": ?}`, size + 1, history))
   for hour in 0..16 { game.timetable.set(:trips, hour, 6) }
   tab.store(:local, "railway", json.encode(game))
   times =
@@ -90,10 +90,13 @@ test "every row of both tables can be reached, whatever the page size and the nu
 
 test "a past day lists its loads, and one from an older save has none" {
   set_time_limit(120s)
-  figures = `"rode": 1, "walked": 2, "balance": 3, "profit": 4`
-  days =
-    "\{\"number\": 1, {figures}}, \{\"number\": 2, {figures}, \"carried\": [\"piano\", \"bell\"]}"
-  tab = open_game("\{\"history\": [{days}]}")
+  save = `
+    {"history": [
+      {"number": 1, "rode": 1, "walked": 2, "balance": 3, "profit": 4},
+      {"number": 2, "rode": 1, "walked": 2, "balance": 3, "profit": 4, "carried": ["piano", "bell"]}
+    ]}
+    `
+  tab = open_game(save)
   tab.click("Ledger")
   expect tab.texts(css(".past-days td:last-child")) == ["Piano, Church bell", "None"]
 

@@ -36,7 +36,7 @@ fn expect_to_fit(tab: BrowserTab, pointer: Pointer, width: Int) {
 test "from 320 px up the whole top bar fits, in the morning, with the line open and when paused" {
   set_time_limit(120s)
   saves = [
-    "\{}",
+    `{}`,
     `{"day_number": 120, "cash": 123456}`,
     `{"day_number": 1000000, "cash": -123456789}`,
   ]

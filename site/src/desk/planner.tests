@@ -1,7 +1,8 @@
 import json
 import test_tabs { BrowserTab, css, open_tab }
 import ../helpers { open_game, play_for, tap_key }
-import ../rules/timetable { Service, Timetable }
+import ../rules/samples { all_day }
+import ../rules/timetable { Service }
 
 with test_tabs
 
@@ -61,9 +62,9 @@ test "water that's brought back tops the uphill bar, and is in the evening's boo
 
 // Nobody rides down at 70¢, and the 06:55's five crates would take 38 buckets. The tank holds 30.
 test "a full reservoir isn't blamed for a tank that's too small" {
-  var plan = Timetable { hours: List.filled(16, Service { down_fare: 70, up_fare: 70, trips: 0 }) }
+  var plan = all_day(70, 70, 0)
   plan.hours[0] = Service { down_fare: 70, up_fare: -25, trips: 1 }
-  tab = open_game("\{\"timetable\": {json.encode(plan)}}")
+  tab = open_game(json.fill(`{"timetable": ?}`, plan))
   expect tab.texts(css(".hour-card .crowd-fish .share")) == ["3 of 5 ride"]
   expect tab.count(css(".dry")) == 0
   expect tab.has_text(css(".operator"), "The tank is too small at 06:00.")

@@ -6,7 +6,8 @@ import ../helpers {
   Pointer, bar_top, bars, drag_level, move_to, open_on, outlook, press_at, scroll_to,
 }
 import ../rules/charter { Goal }
-import ../rules/timetable { Service, Setting, Timetable }
+import ../rules/samples { all_day }
+import ../rules/timetable { Setting, Timetable }
 import ../rules/works { Work }
 
 with test_tabs
@@ -42,20 +43,27 @@ fn widths(seed: Int) -> List<Int> {
 }
 
 // Between them these give large losses and profits, goals that are met and missed, and no cars.
-const services: List<Service> = [
-  Service { down_fare: 15, up_fare: 30, trips: 3 },
-  Service { down_fare: -25, up_fare: -25, trips: 6 },
-  Service { down_fare: -25, up_fare: 70, trips: 2 },
-  Service { down_fare: 70, up_fare: 70, trips: 0 },
+const timetables: List<Timetable> = [
+  all_day(15, 30, 3),
+  all_day(-25, -25, 6),
+  all_day(-25, 70, 2),
+  all_day(70, 70, 0),
 ]
 
-// A thriving railway that has met the goals before `next`, and runs one service all day.
-fn thriving(next: Goal, service: Service) -> Text {
-  plan = Timetable { hours: List.filled(16, service) }
-  `{"day_number": 30, "water": 900, "run": 2, "booked": ["piano", "boiler", "bell"], `
-    + "\"built\": {json.encode(Work.all)}, \"goals_met\": {json.encode(Goal.all[..Int(next)])}, "
-    + "\"habits\": \{\"strengths\": {json.encode(List.filled(192, 100))}}, "
-    + "\"timetable\": {json.encode(plan)}}"
+// The save of a thriving railway that has met the goals before `next`.
+fn thriving(next: Goal, timetable: Timetable) -> Text {
+  json.fill(
+    `
+      {
+        "day_number": 30, "water": 900, "run": 2, "booked": ["piano", "boiler", "bell"],
+        "built": ?, "goals_met": ?, "habits": {"strengths": ?}, "timetable": ?
+      }
+      `,
+    Work.all,
+    Goal.all[..Int(next)],
+    List.filled(192, 100),
+    timetable,
+  )
 }
 
 fn has_sums_on_one_line(tab: BrowserTab) -> Bool {
@@ -69,8 +77,8 @@ test "no timetable moves the bars or breaks a sum, at any width and whichever go
   next = each(Goal.all)
   tab = open_on(Pointer.all[Int(next) % 2], 320, 800)
   var places = Map<Int, F64>()
-  for service in services {
-    tab.store(:local, "railway", thriving(next, service))
+  for timetable in timetables {
+    tab.store(:local, "railway", thriving(next, timetable))
     for width in widths(Int(next)) {
       tab.resize(width, 800)
       y = tab.bounding_box(css(".down_fare")).y

@@ -2,7 +2,7 @@
 import random
 import test_tabs { BrowserTab, css }
 import ../helpers { Spot, bar_top, bars, move_to, open_on, press_at, scroll_to, scrolled }
-import ../rules/timetable { Setting, Timetable }
+import ../rules/timetable { Setting }
 
 with test_tabs
 

@@ -1,15 +1,12 @@
 import ./crowds { Crowd }
 import ./habits { Habits }
-import ./timetable { Service, hour_count }
+import ./samples { all_day }
+import ./timetable { Service }
 import ./town { Town }
 import ./weather { Weather }
 import ./works { Work }
 
 const small_cars = Rig { places: 2, tank: 30, return_tank: 0, margin_kg: 120 }
-
-fn all_day(down_fare: Int, up_fare: Int, trips: Int) -> Timetable {
-  Timetable { hours: List.filled(hour_count, Service { down_fare, up_fare, trips }) }
-}
 
 fn rider(crowd: Crowd, arrived: Int, limit: Int) -> Rider {
   Rider { crowd, kg: 80, arrived, limit }

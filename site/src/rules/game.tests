@@ -1,11 +1,6 @@
 import random
-import ./timetable { Fare, Service, Setting, TripCount }
-
-fn set_all_day(edit game: Game, down_fare: Fare, up_fare: Fare, trips: TripCount) {
-  game.timetable = Timetable {
-    hours: List.filled(hour_count, Service { down_fare, up_fare, trips }),
-  }
-}
+import ./samples { all_day }
+import ./timetable { Fare, Service, Setting }
 
 fn play_day(edit game: Game) -> List<Goal> { game.end_day(game.dawn().played_out(game.timetable)) }
 
@@ -19,7 +14,7 @@ test "a work is built once, in order, and only with the cash in hand" {
 
 test "the spring runs all night, up to the brim" {
   var game = Game { water: 0, built: [:cistern, :basin] }
-  set_all_day(edit game, 0, 0, 0)
+  game.timetable = all_day(0, 0, 0)
   _ = play_day(edit game)
   expect game.dawn().water.level == 24 * 15
   _ = play_day(edit game)
@@ -29,14 +24,14 @@ test "the spring runs all night, up to the brim" {
 test "the night's spring is that of the day that has ended" {
   (day_number, hourly) = each((3, 15), (4, 30), (5, 15), (6, 8))
   var game = Game { day_number, water: 0, built: [:cistern, :basin, :mill_pond] }
-  set_all_day(edit game, 0, 0, 0)
+  game.timetable = all_day(0, 0, 0)
   _ = play_day(edit game)
   expect game.dawn().water.level == 24 * hourly
 }
 
 test "a larger reservoir doesn't get back what spilled in the night" {
   var game = Game()
-  set_all_day(edit game, 0, 0, 0)
+  game.timetable = all_day(0, 0, 0)
   _ = play_day(edit game)
   expect game.build(:cistern)
   expect (game.dawn().water.level, game.dawn().water.capacity) == (80, 200)
@@ -44,7 +39,7 @@ test "a larger reservoir doesn't get back what spilled in the night" {
 
 test "a goal's grant is paid once" {
   var game = Game()
-  set_all_day(edit game, -25, 40, 4)
+  game.timetable = all_day(-25, 40, 4)
   expect play_day(edit game).has(:ballast)
   cash = game.cash
   expect play_day(edit game) == [:thrift]  // The stone comes down again, but isn't paid for again.
@@ -53,14 +48,14 @@ test "a goal's grant is paid once" {
 
 test "paying everyone to ride overdraws the railway, which carries on" {
   var game = Game()
-  set_all_day(edit game, -25, -25, 6)
+  game.timetable = all_day(-25, -25, 6)
   for _ in 0..3 { _ = play_day(edit game) }
   expect game.cash < 0 and game.day_number == 4 and not game.build(:cistern)
 }
 
 test "only the latest days are remembered" {
   var game = Game()
-  set_all_day(edit game, 0, 0, 0)
+  game.timetable = all_day(0, 0, 0)
   for _ in 0..102 { _ = play_day(edit game) }
   expect game.history.size == 100 and game.history[0].number == 3
 }
@@ -180,7 +175,7 @@ test "with nothing booked, forty days of changing timetables go as they did befo
 // Day 16 has the piano at 06:00, and its only trip is the 06:55.
 fn lone_piano(water: Size, built: List<Work>, down_fare: Fare) -> Day {
   var game = Game { day_number: 16, water, built, booked: [:piano] }
-  set_all_day(edit game, 70, 70, 0)
+  game.timetable = all_day(70, 70, 0)
   game.timetable.hours[0] = Service { down_fare, up_fare: 70, trips: 1 }
   game.dawn().played_out(game.timetable)
 }

@@ -1,6 +1,6 @@
 import ./reservoir { Reservoir }
 import ./riders { Rider }
-import ./timetable { Service, Timetable }
+import ./samples { all_day }
 import ./trips { Rig }
 
 // The 06:55 takes two stones down, a crate up and seven buckets back. The 07:55 lifts two
@@ -16,8 +16,7 @@ fn sample() -> Report {
     Rider { crowd: :sightseers, kg: 75, arrived: 110, limit: 50 },
   ]
   rig = Rig { places: 2, tank: 30, return_tank: 30, margin_kg: 120 }
-  hours = List.filled(hour_count, Service { down_fare: -5, up_fare: 40, trips: 1 })
-  Report(Day(rig, Reservoir(100, 50), 0, arrivals).played_out(Timetable { hours }))
+  Report(Day(rig, Reservoir(100, 50), 0, arrivals).played_out(all_day(-5, 40, 1)))
 }
 
 test "the day's figures add up" {

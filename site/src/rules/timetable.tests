@@ -1,3 +1,5 @@
+import ./samples { all_day }
+
 fn departures(timetable: Timetable) -> List<Text> {
   var times = List<Text>(), minute = 0
   while timetable.next_departure(minute) is some(car) {
@@ -9,9 +11,9 @@ fn departures(timetable: Timetable) -> List<Text> {
 }
 
 fn only_at(hour: Hour, trips: TripCount) -> Timetable {
-  var hours = List.filled(hour_count, Service { down_fare: 0, up_fare: 0, trips: 0 })
-  hours[hour] = Service { down_fare: -10, up_fare: 40, trips }
-  Timetable { hours }
+  var timetable = all_day(0, 0, 0)
+  timetable.hours[hour] = Service { down_fare: -10, up_fare: 40, trips }
+  timetable
 }
 
 test "cars are spread evenly, and the last leaves at five to" {
