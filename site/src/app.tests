@@ -1,5 +1,5 @@
 import test_tabs { css, open_tab, wait }
-import ./helpers { almanac, open_game, play_for, tap_key }
+import ./helpers { almanac, open_game, play_for, repeat_key }
 
 with test_tabs
 
@@ -103,7 +103,7 @@ test "a tab that missed another's save doesn't close the books over it" {
 test "the game goes on when it can't be saved" {
   tab = open_tab("/")
   tab.set_storage_full(true)
-  tap_key(tab, "Downhill fare at 11:00", "down", 8)
+  repeat_key(tab, "Downhill fare at 11:00", "down", 8)
   tab.click("Skip to evening")
   tab.click("Next morning")
   expect almanac(tab) == ["Day 2", "Fair", "06:00", "$39.70"]

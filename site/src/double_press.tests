@@ -1,7 +1,7 @@
 import test_tabs { BrowserTab, css, wait }
 import ./helpers {
-  Pointer, Spot, almanac, bar_top, bars, let_go, middle, move_to, open_on, outlook, press_at,
-  scroll_to, scrolled, tap_at,
+  Pointer, Screen, Spot, almanac, bar_top, bars, let_go, middle, move_to, open_game, outlook, phone,
+  press_at, scroll_to, scrolled, tap_at,
 }
 import ./rules/timetable { Hour, Setting, Timetable }
 
@@ -14,7 +14,7 @@ fn is_as_new(tab: BrowserTab) -> Bool {
 }
 
 test "a double click on Next morning redraws no bar, and a click a second later does" {
-  tab = open_on(:mouse, 1280, 720)
+  tab = open_game(screen: Screen(:mouse, 1280, 720))
   spot = bar_top(tab, :up_fare, 0, 50)
   tab.click("Skip to evening")
   tab.double_click("Next morning")
@@ -27,7 +27,7 @@ test "a double click on Next morning redraws no bar, and a click a second later 
 }
 
 test "a double click on Back to work redraws no bar" {
-  tab = open_on(:mouse, 1280, 560)
+  tab = open_game(screen: Screen(:mouse, 1280, 560))
   tab.click("How to play")
   tab.double_click("Back to work")
   expect is_as_new(tab) and outlook(tab)[0] == "$13.65"
@@ -35,7 +35,7 @@ test "a double click on Back to work redraws no bar" {
 
 test "a double tap on Next morning redraws no bar" {
   set_time_limit(120s)
-  tab = open_on(:finger, 412, 780)
+  tab = open_game(screen: phone)
   scroll_to(tab, css(".up_fare"), 620.0)
   tab.tap("Skip to evening")
   expect tab.bounding_box("Next morning").overlaps(tab.bounding_box(css(".up_fare")))
@@ -68,7 +68,7 @@ fn state(tab: BrowserTab) -> List<Text> {
 
 // The state after some presses on an exit that has `beneath` under it.
 fn after_pressing(pointer: Pointer, exit: Exit, beneath: Str, times: Int) -> List<Text> {
-  tab = open_on(pointer, 900, 600)
+  tab = open_game(screen: Screen(pointer, 900, 600))
   y = open_dialog(tab, exit).y
   tab.store(:local, "railway", none)
   tab.reload()
@@ -95,7 +95,7 @@ test "a double press that closes a dialog does just what a single one does, what
 test "a quick press counts if it's elsewhere, or if no press closed the dialog" {
   set_time_limit(120s)
   (pointer, is_by_key) = (each(Pointer.all), each(false, true))
-  tab = open_on(pointer, 900, 600)
+  tab = open_game(screen: Screen(pointer, 900, 600))
   scroll_to(tab, css(".up_fare"), 400.0)
   near = bar_top(tab, :up_fare, 0, 50)
   far = bar_top(tab, :up_fare, 1, 50)
@@ -108,7 +108,7 @@ test "a quick press counts if it's elsewhere, or if no press closed the dialog" 
 test "quick presses on the bars all count" {
   set_time_limit(120s)
   pointer = each(Pointer.all)
-  tab = open_on(pointer, 1280, 800)
+  tab = open_game(screen: Screen(pointer, 1280, 800))
   for fare in [50, 55, 50, 45] {
     tap_at(tab, pointer, bar_top(tab, :up_fare, 3, fare))
     expect bars(tab, "up_fare")[3] == "{fare}"
@@ -127,9 +127,9 @@ fn fares_with(fare: Int, first: Hour, last: Hour) -> List<Text> {
 }
 
 // A phone on which the target will lie under the middle of a dialog.
-fn open_phone(target: Str, width: Int = 412, height: Int = 780) -> BrowserTab {
-  tab = open_on(:finger, width, height)
-  scroll_to(tab, target, F64(height) * 0.6)
+fn open_phone(target: Str, screen: Screen = phone) -> BrowserTab {
+  tab = open_game(screen: screen)
+  scroll_to(tab, target, F64(screen.height) * 0.6)
   tab
 }
 
@@ -184,7 +184,7 @@ test "a tap books the piano where the handbook was swiped a minute before" {
 
 test "a tap sets a bar where the evening's books were swiped" {
   set_time_limit(120s)
-  tab = open_phone(css(".up_fare"), width: 844, height: 390)
+  tab = open_phone(css(".up_fare"), screen: Screen(:finger, 844, 390))
   spot = bar_top(tab, :up_fare, 8, 50)
   tab.press("e")
   swipe_up(tab, spot, 100.0)
@@ -198,7 +198,7 @@ test "a tap sets a bar where the evening's books were swiped" {
 
 test "a double tap on Next morning redraws no bar after the books were swiped to their foot" {
   set_time_limit(120s)
-  tab = open_on(:finger, 844, 390)
+  tab = open_game(screen: Screen(:finger, 844, 390))
   scroll_to(tab, css(".up_fare"), 320.0)
   tab.press("e")
   swipe_up(tab, Spot { x: 422.0, y: 320.0 }, 280.0)
@@ -266,7 +266,7 @@ test "a press counts just over half a second after one on a dialog, however that
   is_on_bar = (Int(ending) + Int(dialog)) % 2 == 0
 
   // This window is wider than the page, so a mouse can be let go beside it.
-  tab = open_on(ending.pointer, 1700, 500)
+  tab = open_game(screen: Screen(ending.pointer, 1700, 500))
   scroll_to(tab, if is_on_bar { css(".up_fare") } else { "Book the piano" }, 250.0)
   spot = if is_on_bar { bar_top(tab, :up_fare, 2, 50) } else { middle(tab, "Book the piano") }
   press_on_dialog(tab, dialog, spot, ending)
@@ -281,7 +281,7 @@ test "the half second runs from the end of the closing press, and no dropped pre
   set_time_limit(120s)
   (pointer, gap) = (each(Pointer.all), each(499ms, 501ms))
   has_press_between = each(false, true)
-  tab = open_on(pointer, 900, 600)
+  tab = open_game(screen: Screen(pointer, 900, 600))
   scroll_to(tab, css(".up_fare"), 400.0)
   spot = bar_top(tab, :up_fare, 0, 50)  // That's outside the handbook, so a press closes it.
   tab.press("?")
@@ -297,7 +297,7 @@ test "the half second runs from the end of the closing press, and no dropped pre
 }
 
 test "a finger that rests on the handbook as Escape closes it doesn't press the Undo beneath" {
-  tab = open_on(:finger, 412, 780)
+  tab = open_game(screen: phone)
   tab.press_in("Trips at 21:00", "up")
   scroll_to(tab, "Undo", 400.0)
   spot = middle(tab, "Undo")
@@ -312,7 +312,7 @@ test "a press that outlasts its dialog does nothing to what's beneath, and the n
   set_time_limit(120s)
   (pointer, dialog) = (each(Pointer.all), each(Dialog.all))
   beneath = each("Book the piano", css(".weights"))
-  tab = open_on(pointer, 1280, 500)
+  tab = open_game(screen: Screen(pointer, 1280, 500))
   scroll_to(tab, beneath, 250.0)
   spot = middle(tab, beneath)
   open_by_key(tab, dialog)
@@ -329,7 +329,7 @@ test "a press that outlasts its dialog does nothing to what's beneath, and the n
 test "a press that a dialog opens over does nothing to that dialog" {
   set_time_limit(120s)
   (pointer, exit) = (each(Pointer.all), each(Exit.next_morning, Exit.outside_handbook))
-  tab = open_on(pointer, 900, 600)
+  tab = open_game(screen: Screen(pointer, 900, 600))
   spot = open_dialog(tab, exit)
   tab.press("escape")
   press_at(tab, pointer, spot)

@@ -2,25 +2,30 @@
 import test_tabs { BoundingBox, BrowserTab, css, open_blank_tab }
 import ./rules/timetable { Setting, hour_count }
 
-// Opens a saved game. A field that the JSON leaves out is as in a new game.
-pub fn open_game(saved_json: Str) -> BrowserTab {
-  tab = open_blank_tab()
-  tab.store(:local, "railway", saved_json)
-  tab.visit("/")
-  tab
-}
-
 pub type Pointer = mouse | finger
 
 // A place in the window, in pixels from its top left corner.
 pub data Spot { x: F64, y: F64 }
 
-// Opens a game in a window of this size. For a finger, that's a touch screen.
-pub fn open_on(pointer: Pointer, width: Int, height: Int, saved_json: Str? = none) -> BrowserTab {
+// A window's size, and what points at it. For a finger, that's a touch screen.
+pub data Screen { pointer: Pointer, width: Int, height: Int }
+
+pub fn Screen.new(pointer: Pointer, width: Int, height: Int) -> Screen {
+  Screen { pointer, width, height }
+}
+
+pub const phone = Screen(:finger, 412, 780)
+
+// Opens a game with this save, or with none. A field that the JSON leaves out is as in a new game.
+// Giving a screen moves the test to Chromium.
+pub fn open_game(saved_json: Str? = none, screen: Screen? = none) -> BrowserTab {
   tab = open_blank_tab()
-  if pointer == :finger { tab.add_touch_screen() }
-  tab.resize(width, height)
-  tab.set_reduced_motion(true)  // Each step is quicker if the clouds and waves keep still.
+  if screen is some(given) {
+    if given.pointer == :finger { tab.add_touch_screen() }
+    tab.resize(given.width, given.height)
+    tab.set_reduced_motion(true)  // Each step is quicker if the clouds and waves keep still.
+  }
+
   tab.store(:local, "railway", saved_json)
   tab.visit("/")
   tab
@@ -108,8 +113,7 @@ pub fn outlook(tab: BrowserTab) -> List<Text> { tab.texts(css(".outlook dd")) }
 // The figures over one setting's sixteen bars.
 pub fn bars(tab: BrowserTab, setting: Str) -> List<Text> { tab.texts(css(".{setting} .bar")) }
 
-// Presses a key some number of times.
-pub fn tap_key(tab: BrowserTab, target: Str, key: Str, times: Int) {
+pub fn repeat_key(tab: BrowserTab, target: Str, key: Str, times: Int) {
   for _ in 0..times { tab.press_in(target, key) }
 }
 

@@ -1,7 +1,7 @@
 import json
 import random
 import test_tabs { BrowserTab, css, open_tab, wait }
-import ./helpers { almanac, bars, open_game, outlook, play_for, tap_key }
+import ./helpers { almanac, bars, open_game, outlook, play_for, repeat_key }
 import ./rules/samples { all_day }
 
 with test_tabs
@@ -17,7 +17,7 @@ fn expect_forecast_comes_true(tab: BrowserTab) {
 test "an edit can be undone and redone later in its hour, and the forecast still comes true" {
   is_redone = each(false, true)
   tab = open_tab("/")
-  tap_key(tab, "Downhill fare at 06:00", "down", 1)
+  repeat_key(tab, "Downhill fare at 06:00", "down", 1)
   play_for(tab, 20)
   tab.click("Undo")
   if is_redone {
@@ -33,9 +33,9 @@ test "an edit can be undone and redone later in its hour, and the forecast still
 
 test "a change of trips doesn't send off a car before the last is in" {
   tab = open_tab("/")
-  tap_key(tab, "Trips at 06:00", "up", 2)
+  repeat_key(tab, "Trips at 06:00", "up", 2)
   play_for(tab, 8)
-  tap_key(tab, "Trips at 06:00", "down", 1)
+  repeat_key(tab, "Trips at 06:00", "down", 1)
   tab.click("Resume")
   wait(5s)
   tab.click("Pause")
@@ -110,7 +110,7 @@ test "whatever a stale tab saves, all that the other tab did is kept" {
   (control, seed) = (saving_controls[each(0..saving_controls.size)], each(0..3))
   tab = open_tab("/")
   if control == "Back to usual" { tab.click("Keep as usual") }
-  tap_key(tab, "Uphill fare at 12:00", "up", 2)
+  repeat_key(tab, "Uphill fare at 12:00", "up", 2)
   tab.click("Undo")
   if control.starts_with("Build") { tab.click("Build") }
 

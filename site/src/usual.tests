@@ -1,7 +1,7 @@
 // The usual timetable. The numbered cases, and their figures, are the owner's.
 import json
-import test_tabs { BrowserTab, css, open_blank_tab, open_tab }
-import ./helpers { almanac, bars, open_game, outlook, play_for, tap_key }
+import test_tabs { BrowserTab, css, open_tab }
+import ./helpers { Screen, almanac, bars, open_game, outlook, play_for, repeat_key }
 import ./rules/game { Game }
 import ./rules/timetable { Timetable }
 
@@ -37,7 +37,7 @@ fn redraw_for_the_piano() -> BrowserTab {
   tab = open_tab("/")
   tab.click("Keep as usual")
   tab.click("Book the piano")
-  tap_key(tab, "Downhill fare at 11:00", "down", 6)
+  repeat_key(tab, "Downhill fare at 11:00", "down", 6)
   expect outlook(tab)[0] == "$20.30"
   tab
 }
@@ -95,12 +95,12 @@ fn all_bars(tab: BrowserTab) -> List<Text> { tab.texts(css(".lane .bar")) }
 
 test "case 6: going back puts back every setting, as one step for Undo and Redo" {
   tab = open_tab("/")
-  tap_key(tab, "Trips at 07:00", "up", 3)
+  repeat_key(tab, "Trips at 07:00", "up", 3)
   tab.click("Keep as usual")
   kept = all_bars(tab)
-  tap_key(tab, "Downhill fare at 06:00", "down", 3)
-  tap_key(tab, "Uphill fare at 19:00", "up", 4)
-  tap_key(tab, "Trips at 21:00", "down", 3)
+  repeat_key(tab, "Downhill fare at 06:00", "down", 3)
+  repeat_key(tab, "Uphill fare at 19:00", "up", 4)
+  repeat_key(tab, "Trips at 21:00", "down", 3)
   redrawn = all_bars(tab)
   expect outlook(tab)[..2] == ["$12.55", "116"]
   tab.click("Back to usual")
@@ -139,7 +139,7 @@ test "going back leaves an hour that's over until the next morning" {
 test "keeping again replaces the usual timetable, and Undo and Redo don't touch it" {
   tab = open_tab("/")
   tab.click("Keep as usual")
-  tap_key(tab, "Trips at 21:00", "up", 2)
+  repeat_key(tab, "Trips at 21:00", "up", 2)
   tab.click("Undo")
   tab.click("Keep as usual")
   var kept = Timetable()
@@ -215,11 +215,7 @@ test "both buttons work by keyboard, and the keys still do once a press has disa
 
 test "on a small phone both buttons can be tapped, and the loads' forecast doesn't hide the focus" {
   set_time_limit(120s)
-  tab = open_blank_tab()
-  tab.add_touch_screen()
-  tab.resize(320, 568)
-  tab.store(:local, "railway", `{"booked": ["piano", "boiler", "bell"]}`)
-  tab.visit("/")
+  tab = open_game(`{"booked": ["piano", "boiler", "bell"]}`, screen: Screen(:finger, 320, 568))
   tab.focus("Cancel the church bell")
   bell = tab.bounding_box("Cancel the church bell")
   tab.scroll_by(css("html"), 0.0, bell.y + bell.height - 500.0)

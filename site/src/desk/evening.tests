@@ -1,6 +1,6 @@
 import json
 import test_tabs { BrowserTab, css, wait }
-import ../helpers { Pointer, almanac, open_on }
+import ../helpers { Pointer, Screen, almanac, open_game }
 import ../rules/samples { generous }
 
 with test_tabs
@@ -21,7 +21,7 @@ test "on a short screen the game's ending opens in sight, and scrolling reaches 
   set_time_limit(120s)
   (pointer, width, height) =
     each((Pointer.mouse, 1280, 590), (Pointer.finger, 412, 660), (Pointer.finger, 844, 390))
-  tab = open_on(pointer, width, height, winning_day())
+  tab = open_game(winning_day(), screen: Screen(pointer, width, height))
   tab.click("Skip to evening")
   for part in ["dialog h2", ".finale svg", ".finale h3"] {
     expect is_in_sight(tab, css(part), height)
@@ -32,7 +32,7 @@ test "on a short screen the game's ending opens in sight, and scrolling reaches 
 }
 
 test "on a phone held sideways, day 1's books open at their top, and Enter brings day 2" {
-  tab = open_on(:finger, 844, 390)
+  tab = open_game(screen: Screen(:finger, 844, 390))
   tab.tap("Skip to evening")
   expect is_in_sight(tab, css("dialog h2", text: "Day 1 is done"), 390)
   tab.press("enter")
@@ -42,7 +42,7 @@ test "on a phone held sideways, day 1's books open at their top, and Enter bring
 test "the books open at their top night after night, however the day ends" {
   set_time_limit(120s)
   (width, height) = each((320, 480), (844, 300), (1280, 400))
-  tab = open_on(:mouse, width, height, winning_day())
+  tab = open_game(winning_day(), screen: Screen(:mouse, width, height))
   tab.set_frame_rate(4)
   tab.click("10×")
   for day, ending in ["button", "key", "clock"] {
@@ -65,7 +65,7 @@ test "the books open at their top night after night, however the day ends" {
 }
 
 test "the other dialogs open at their top too" {
-  tab = open_on(:mouse, 844, 300)
+  tab = open_game(screen: Screen(:mouse, 844, 300))
   tab.press("?")
   expect is_in_sight(tab, css("dialog h2"), 300)
   tab.click("New railway")

@@ -1,5 +1,5 @@
 import test_tabs { BrowserTab, css, open_tab, wait }
-import ../helpers { almanac, open_game, outlook, play_for, tap_key }
+import ../helpers { almanac, open_game, outlook, play_for, repeat_key }
 
 with test_tabs
 
@@ -62,7 +62,7 @@ test "a load's forecast and the operator's warning follow the bars" {
   expect prospects(tab).is_empty()
   tab.click("Book the piano")
   expect prospects(tab) == ["Piano won’t go: 320 kg short."]
-  tap_key(tab, "Downhill fare at 11:00", "down", 5)
+  repeat_key(tab, "Downhill fare at 11:00", "down", 5)
   expect prospects(tab) == ["Piano won’t go: 53 kg short."]
   expect tab.has_text(css(".operator"), "The piano won’t go at 11:00, and you’ll forfeit $4.00.")
   tab.press("down")
@@ -103,7 +103,7 @@ test "booked hours are marked on the timetable" {
 
 test "the forecast says when no car is due" {
   tab = open_game(`{"day_number": 4}`)
-  tap_key(tab, "Trips at 21:00", "down", 3)
+  repeat_key(tab, "Trips at 21:00", "down", 3)
   expect outlook(tab)[0] == "$24.60"
   tab.click("Book the church bell")
   expect prospects(tab) == ["Church bell won’t go: no car is due."] and outlook(tab)[0] == "−$5.40"
@@ -117,9 +117,9 @@ test "a load whose cars are canceled is forfeited at the end of its hour, and no
   set_time_limit(120s)
   tab = open_tab("/")
   tab.click("Book the piano")
-  tap_key(tab, "Downhill fare at 11:00", "down", 6)
+  repeat_key(tab, "Downhill fare at 11:00", "down", 6)
   play_for(tab, 320)
-  tap_key(tab, "Trips at 11:00", "down", 3)
+  repeat_key(tab, "Trips at 11:00", "down", 3)
   expect prospects(tab)[0].ends_with("kg short.") and outlook(tab)[..2] == ["$10.70", "111"]
   before = cash(tab)
   tab.click("Resume")
@@ -157,7 +157,7 @@ test "a carried load is on the scales, in the ledger and in the evening's books"
   set_time_limit(120s)
   tab = open_tab("/")
   tab.click("Book the piano")
-  tap_key(tab, "Downhill fare at 11:00", "down", 6)
+  repeat_key(tab, "Downhill fare at 11:00", "down", 6)
   play_for(tab, 336)
   expect tab.texts(css(".beam p")) == ["409 kg + 26 buckets", "800 kg + margin"]
   tab.click("Ledger")
@@ -176,7 +176,7 @@ test "a carried load is on the scales, in the ledger and in the evening's books"
 
 test "the last hour's forfeit is in that hour's profit and the evening's books" {
   tab = open_game(`{"day_number": 4, "booked": ["bell"]}`)
-  tap_key(tab, "Trips at 21:00", "down", 3)
+  repeat_key(tab, "Trips at 21:00", "down", 3)
   tab.click("Look at 21:00")
   expect tab.texts(css(".hour-card header small")) == ["0 buckets poured, −$30.00 profit"]
   tab.click("Skip to evening")

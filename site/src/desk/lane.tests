@@ -1,8 +1,8 @@
 import random
 import test_tabs { BrowserTab, css, open_tab, wait }
 import ../helpers {
-  Spot, almanac, bar_top, bars, move_to, open_game, open_on, outlook, play_for, press_at, scroll_to,
-  scrolled, tap_at, tap_key,
+  Spot, almanac, bar_top, bars, move_to, open_game, outlook, phone, play_for, press_at, repeat_key,
+  scroll_to, scrolled, tap_at,
 }
 import ../rules/timetable { Timetable }
 
@@ -20,7 +20,7 @@ fn point(tab: BrowserTab, hour: Int, height: F64) {
 test "paying the stone to ride down at eleven lifts the whole day's forecast" {
   tab = open_tab("/")
   expect outlook(tab) == ["$13.65", "106", "323", "37%"]
-  tap_key(tab, "Downhill fare at 11:00", "down", 8)
+  repeat_key(tab, "Downhill fare at 11:00", "down", 8)
   expect outlook(tab) == ["$14.70", "132", "297", "45%"]
   tab.reload()
   expect outlook(tab) == ["$14.70", "132", "297", "45%"]
@@ -94,7 +94,7 @@ test "an hour that's past can't be changed, even by Undo" {
 test "a change in the middle of an hour leaves the trips that have gone, and the forecast comes true" {
   tab = open_tab("/")
   play_for(tab, 40)
-  for hour in 6..22 { tap_key(tab, "Trips at {hour.zero_pad(2)}:00", "down", 3) }
+  for hour in 6..22 { repeat_key(tab, "Trips at {hour.zero_pad(2)}:00", "down", 3) }
   expect outlook(tab)[..3] == ["$1.50", "11", "418"]
   tab.click("Skip to evening")
   tab.click("Next morning")
@@ -185,7 +185,7 @@ test "however the day goes, Undo leads back to the morning's fares for the hours
 
 test "a swipe up from the bars scrolls the page and changes nothing, and a tap sets one bar" {
   set_time_limit(120s)
-  tab = open_on(:finger, 412, 780)
+  tab = open_game(screen: phone)
   scroll_to(tab, css(".up_fare"), 600.0)
   (start, before) = (bar_top(tab, :up_fare, 8, 30), scrolled(tab))
   press_at(tab, :finger, start)
@@ -203,7 +203,7 @@ test "a swipe up from the bars scrolls the page and changes nothing, and a tap s
 
 test "a finger that's dragged level sets every hour, as one step, and doesn't scroll" {
   set_time_limit(120s)
-  tab = open_on(:finger, 412, 780)
+  tab = open_game(screen: phone)
   scroll_to(tab, css(".up_fare"), 400.0)
   before = scrolled(tab)
   press_at(tab, :finger, bar_top(tab, :up_fare, 0, 45))

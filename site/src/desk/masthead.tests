@@ -1,13 +1,13 @@
 import random
 import test_tabs { BrowserTab, css, wait }
-import ../helpers { Pointer, open_on }
+import ../helpers { Pointer, Screen, open_game }
 
 with test_tabs
 
 fn scrolls_sideways(tab: BrowserTab) -> Bool { tab.overflows_horizontally(css("html")) }
 
 test "on a phone 360 px wide, How to play is on the screen and opens the handbook" {
-  tab = open_on(:finger, 360, 740)
+  tab = open_game(screen: Screen(:finger, 360, 740))
   button = tab.bounding_box("How to play")
   expect button.x + button.width <= 360.0 and not scrolls_sideways(tab)
   tab.tap("How to play")
@@ -42,7 +42,7 @@ test "from 320 px up the whole top bar fits, in the morning, with the line open 
   ]
   (pointer, save) = (each(Pointer.all), each(0..saves.size))
   var dice = random.new(save)
-  tab = open_on(pointer, 320, 740, saves[save])
+  tab = open_game(saves[save], screen: Screen(pointer, 320, 740))
   tab.set_frame_rate(4)
   for label in ["Open the line", "Pause", "Resume"] {
     expect tab.texts(css(".play")) == [label]
@@ -61,7 +61,10 @@ test "from 320 px up the whole top bar fits, in the morning, with the line open 
 
 test "on the narrowest screen, no tab or dialog scrolls the page sideways or spills from the desk" {
   set_time_limit(120s)
-  tab = open_on(each(Pointer.all), 320, 740, `{"booked": ["piano", "boiler", "bell"]}`)
+  tab = open_game(
+    `{"booked": ["piano", "boiler", "bell"]}`,
+    screen: Screen(each(Pointer.all), 320, 740),
+  )
   for key in ["?", "escape", "e", "enter"] {
     tab.press(key)
     expect not scrolls_sideways(tab)

@@ -1,6 +1,6 @@
 import json
 import test_tabs { BrowserTab, css, open_tab }
-import ../helpers { open_game, play_for, tap_key }
+import ../helpers { open_game, play_for, repeat_key }
 import ../rules/samples { all_day }
 import ../rules/timetable { Service }
 
@@ -54,7 +54,7 @@ test "the reservoir's chart shows its level, and the hours when it's short" {
 // With only the first hour open, the tallest bar is the 2,530 kg that walks down at 07:00.
 test "water that's brought back tops the uphill bar, and is in the evening's books" {
   tab = open_game(`{"water": 20, "built": ["return_tank"]}`)
-  for hour in 7..22 { tap_key(tab, "Trips at {hour.zero_pad(2)}:00", "down", 3) }
+  for hour in 7..22 { repeat_key(tab, "Trips at {hour.zero_pad(2)}:00", "down", 3) }
   expect heights(tab, 0, "up") == ["24.6%", "7.1%", "0%"]
   tab.click("Skip to evening")
   expect tab.texts(css("dialog dd"))[..5] == ["16", "413", "3 buckets", "9 buckets", "100%"]
@@ -78,8 +78,8 @@ fn percent_high(tab: BrowserTab, part: Str) -> F64 {
 // The 11:55 is the hour's only car, and lifts the piano's 800 kg with 920 kg of water.
 test "a load is in its hour's uphill bar only if it's carried" {
   tab = open_game(`{"booked": ["piano"], "built": ["long_cars"]}`)
-  tap_key(tab, "Downhill fare at 11:00", "up", 11)
-  tap_key(tab, "Trips at 11:00", "down", 2)
+  repeat_key(tab, "Downhill fare at 11:00", "up", 11)
+  repeat_key(tab, "Trips at 11:00", "down", 2)
   ratio = percent_high(tab, ".up .cargo") / percent_high(tab, ".down .water")
   expect ratio.is_near(800.0 / 920.0, 0.01)
   tab.press("down")

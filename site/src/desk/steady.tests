@@ -3,7 +3,7 @@ import json
 import random
 import test_tabs { BrowserTab, css, wait }
 import ../helpers {
-  Pointer, bar_top, bars, drag_level, move_to, open_on, outlook, press_at, scroll_to,
+  Pointer, Screen, bar_top, bars, drag_level, move_to, open_game, outlook, press_at, scroll_to,
 }
 import ../rules/charter { Goal }
 import ../rules/samples { all_day }
@@ -14,7 +14,7 @@ with test_tabs
 
 test "a level drag into a loss sets every hour alike, in a window 980 px wide" {
   set_time_limit(120s)
-  tab = open_on(:mouse, 980, 800)
+  tab = open_game(screen: Screen(:mouse, 980, 800))
   tab.click("Book the boiler")
   moves = drag_level(tab, :mouse, :down_fare, -10)
   expect bars(tab, "down_fare") == List.filled(16, "−10") and moves == []
@@ -24,7 +24,7 @@ test "a level drag into a loss sets every hour alike, in a window 980 px wide" {
 test "the bars never move on the way to a loss of $150.55, which is on one line" {
   set_time_limit(120s)
   (pointer, width, height) = each((Pointer.mouse, 961, 800), (Pointer.finger, 1024, 768))
-  tab = open_on(pointer, width, height, `{"booked": ["piano", "boiler", "bell"]}`)
+  tab = open_game(`{"booked": ["piano", "boiler", "bell"]}`, screen: Screen(pointer, width, height))
   scroll_to(tab, css(".trips"), F64(height) - 90.0)
   expect drag_level(tab, pointer, :down_fare, -25, hours_a_move: 3) == []
   expect drag_level(tab, pointer, :up_fare, -25, hours_a_move: 3) == []
@@ -75,7 +75,7 @@ fn has_sums_on_one_line(tab: BrowserTab) -> Bool {
 test "no timetable moves the bars or breaks a sum, at any width and whichever goal is next" {
   set_time_limit(120s)
   next = each(Goal.all)
-  tab = open_on(Pointer.all[Int(next) % 2], 320, 800)
+  tab = open_game(screen: Screen(Pointer.all[Int(next) % 2], 320, 800))
   var places = Map<Int, F64>()
   for timetable in timetables {
     tab.store(:local, "railway", thriving(next, timetable))
@@ -91,7 +91,7 @@ test "no timetable moves the bars or breaks a sum, at any width and whichever go
 test "nor does the day's going by, as the till gains a digit" {
   set_time_limit(120s)
   pointer = each(Pointer.all)
-  tab = open_on(pointer, 320, 800, `{"day_number": 2, "cash": 99990}`)
+  tab = open_game(`{"day_number": 2, "cash": 99990}`, screen: Screen(pointer, 320, 800))
   tab.set_frame_rate(4)
 
   // About here the top bar goes from two rows to one.
@@ -117,7 +117,7 @@ test "a level drag is level and moves nothing, however far the page is scrolled"
 
   // The last of these is as far as the page goes, so it would scroll back if it got any shorter.
   (setting, y) = each((Setting.down_fare, F64(height) - 50.0), (Setting.trips, -999.0))
-  tab = open_on(pointer, width, height)
+  tab = open_game(screen: Screen(pointer, width, height))
   tab.click("Look at 17:00")
   scroll_to(tab, css(".lane.{setting.name}"), y)
   expect drag_level(tab, pointer, setting, 0, hours_a_move: 3) == []
@@ -126,14 +126,14 @@ test "a level drag is level and moves nothing, however far the page is scrolled"
 
 test "the notice of an unreadable save doesn't move the bars as it goes" {
   set_time_limit(120s)
-  tab = open_on(:mouse, 1280, 800, "nonsense")
+  tab = open_game("nonsense", screen: Screen(:mouse, 1280, 800))
   expect tab.is_visible(css(".unreadable"))
   expect drag_level(tab, :mouse, :up_fare, 45, hours_a_move: 3) == []
   expect bars(tab, "up_fare") == List.filled(16, "45") and not tab.is_visible(css(".unreadable"))
 }
 
 test "a level drag is level even if something else scrolls the page" {
-  tab = open_on(:mouse, 1280, 600)
+  tab = open_game(screen: Screen(:mouse, 1280, 600))
   (first, last) = (bar_top(tab, :up_fare, 0, 45), bar_top(tab, :up_fare, 15, 45))
   press_at(tab, :mouse, first)
   scroll_to(tab, css(".up_fare"), first.y - 20.0)
@@ -143,7 +143,7 @@ test "a level drag is level even if something else scrolls the page" {
 
 test "advice that gains a line beside the bars doesn't scroll them" {
   set_time_limit(120s)
-  tab = open_on(:mouse, 1130, 400, `{"day_number": 2}`)
+  tab = open_game(`{"day_number": 2}`, screen: Screen(:mouse, 1130, 400))
   scroll_to(tab, css(".operator"), each(-10.0, 10.0, 30.0))
   var heights = List<F64>()
   for trips in [0, 3] {

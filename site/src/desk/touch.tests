@@ -1,14 +1,14 @@
 // What a finger does on the bars, whichever way it goes and however it ends.
 import random
 import test_tabs { BrowserTab, css }
-import ../helpers { Spot, bar_top, bars, move_to, open_on, press_at, scroll_to, scrolled }
+import ../helpers { Spot, bar_top, bars, move_to, open_game, phone, press_at, scroll_to, scrolled }
 import ../rules/timetable { Setting }
 
 with test_tabs
 
 // A phone on which there's both a step to undo and one to redo.
 fn open_edited() -> BrowserTab {
-  tab = open_on(:finger, 412, 780)
+  tab = open_game(screen: phone)
   for _ in 0..2 { tab.press_in("Trips at 21:00", "up") }
   tab.press("ctrl+z")
   scroll_to(tab, css(".up_fare"), 400.0)
@@ -105,7 +105,7 @@ test "a touch that stays put changes nothing until it's lifted, or at all if it'
 
 test "a stray finger doesn't spoil a drag" {
   set_time_limit(120s)
-  tab = open_on(:finger, 412, 780)
+  tab = open_game(screen: phone)
   scroll_to(tab, css(".up_fare"), 400.0)
   press_at(tab, :finger, bar_top(tab, :up_fare, 0, 45))
   move_to(tab, :finger, bar_top(tab, :up_fare, 7, 45))

@@ -1,5 +1,5 @@
 import test_tabs { css, open_tab }
-import ../helpers { play_for, tap_key }
+import ../helpers { play_for, repeat_key }
 
 with test_tabs
 
@@ -15,13 +15,13 @@ test "the scales show the first trip beforehand, and then each one as it leaves"
 
 test "a closed line has nothing to weigh" {
   tab = open_tab("/")
-  for hour in 6..22 { tap_key(tab, "Trips at {hour.zero_pad(2)}:00", "down", 3) }
+  for hour in 6..22 { repeat_key(tab, "Trips at {hour.zero_pad(2)}:00", "down", 3) }
   expect tab.is_visible("With this timetable, no car will move today.")
 }
 
 test "taking the operator's advice puts off the shortage" {
   tab = open_tab("/")
   expect tab.has_text(css(".operator"), "The water runs short at 11:00.")
-  tap_key(tab, "Downhill fare at 11:00", "down", 8)
+  repeat_key(tab, "Downhill fare at 11:00", "down", 8)
   expect tab.has_text(css(".operator"), "The water runs short at 13:00.")
 }
