@@ -1,17 +1,10 @@
 import test_tabs { BrowserTab, css, wait }
 import ./helpers {
-  Pointer, Screen, Spot, almanac, bar_top, bars, let_go, middle, move_to, open_game, outlook, phone,
-  press_at, scroll_to, scrolled, tap_at,
+  Pointer, Screen, Spot, State, almanac, bar_top, bars, is_as_new, let_go, middle, move_to,
+  open_game, outlook, phone, press_at, scroll_to, scrolled, state, swipe_up, tap_at, up_fares_with,
 }
-import ./rules/timetable { Hour, Setting, Timetable }
 
 with test_tabs
-
-fn is_as_new(tab: BrowserTab) -> Bool {
-  Setting.all.all(setting => {
-    bars(tab, setting.name) == List.filled(16, "{Timetable().get(setting, 0)}")
-  })
-}
 
 test "a double click on Next morning redraws no bar, and a click a second later does" {
   tab = open_game(screen: Screen(:mouse, 1280, 720))
@@ -23,7 +16,7 @@ test "a double click on Next morning redraws no bar, and a click a second later 
   expect is_as_new(tab) and tab.is_disabled("Undo")
   wait(1s)
   tap_at(tab, :mouse, spot)
-  expect bars(tab, "up_fare")[0] == "50" and outlook(tab)[0] == "$14.60"
+  expect bars(tab, :up_fare)[0] == "50" and outlook(tab)[0] == "$14.60"
 }
 
 test "a double click on Back to work redraws no bar" {
@@ -61,13 +54,8 @@ fn open_dialog(tab: BrowserTab, exit: Exit) -> Spot {
   }
 }
 
-// What's shown, saved and focused.
-fn state(tab: BrowserTab) -> List<Text> {
-  [tab.screen(), tab.stored(:local, "railway") else "", tab.texts(css(":focus")).join("")]
-}
-
 // The state after some presses on an exit that has `beneath` under it.
-fn after_pressing(pointer: Pointer, exit: Exit, beneath: Str, times: Int) -> List<Text> {
+fn after_pressing(pointer: Pointer, exit: Exit, beneath: Str, times: Int) -> State {
   tab = open_game(screen: Screen(pointer, 900, 600))
   y = open_dialog(tab, exit).y
   tab.store(:local, "railway", none)
@@ -102,7 +90,7 @@ test "a quick press counts if it's elsewhere, or if no press closed the dialog" 
   tab.press("?")
   if is_by_key { tab.press("escape") } else { tap_at(tab, pointer, near) }
   tap_at(tab, pointer, if is_by_key { near } else { far })
-  expect bars(tab, "up_fare")[..2] == if is_by_key { ["50", "30"] } else { ["30", "50"] }
+  expect bars(tab, :up_fare)[..2] == if is_by_key { ["50", "30"] } else { ["30", "50"] }
 }
 
 test "quick presses on the bars all count" {
@@ -111,19 +99,8 @@ test "quick presses on the bars all count" {
   tab = open_game(screen: Screen(pointer, 1280, 800))
   for fare in [50, 55, 50, 45] {
     tap_at(tab, pointer, bar_top(tab, :up_fare, 3, fare))
-    expect bars(tab, "up_fare")[3] == "{fare}"
+    expect bars(tab, :up_fare)[3] == "{fare}"
   }
-}
-
-fn swipe_up(tab: BrowserTab, start: Spot, distance: F64) {
-  press_at(tab, :finger, start)
-  move_to(tab, :finger, Spot { x: start.x, y: start.y - distance })
-  tab.finger_up()
-}
-
-// The uphill fares of a new game, with some hours changed.
-fn fares_with(fare: Int, first: Hour, last: Hour) -> List<Text> {
-  List.filled_by(16, hour => if first <= hour <= last { "{fare}" } else { "30" })
 }
 
 // A phone on which the target will lie under the middle of a dialog.
@@ -149,7 +126,7 @@ test "a tap sets a bar where a touch in the handbook was swiped or canceled" {
   tab.press("escape")
   wait(5s)
   tap_at(tab, :finger, spot)
-  expect bars(tab, "up_fare") == fares_with(50, 8, 8)
+  expect bars(tab, :up_fare) == up_fares_with(50, 8, 8)
   expect outlook(tab) == ["$14.05", "106", "323", "37%"]
 }
 
@@ -164,7 +141,7 @@ test "a drag draws from where the handbook was swiped" {
   press_at(tab, :finger, bar_top(tab, :up_fare, 8, 45))
   move_to(tab, :finger, bar_top(tab, :up_fare, 15, 45))
   tab.finger_up()
-  expect bars(tab, "up_fare") == fares_with(45, 8, 15)
+  expect bars(tab, :up_fare) == up_fares_with(45, 8, 15)
   expect outlook(tab) == ["$16.05", "106", "323", "38%"]
   tab.tap("Undo")
   expect is_as_new(tab) and outlook(tab)[0] == "$13.65"
@@ -192,7 +169,7 @@ test "a tap sets a bar where the evening's books were swiped" {
   expect almanac(tab) == ["Day 2", "Fair", "06:00", "$38.65"] and outlook(tab)[0] == "$14.10"
   wait(5s)
   tap_at(tab, :finger, spot)
-  expect bars(tab, "up_fare") == fares_with(50, 8, 8)
+  expect bars(tab, :up_fare) == up_fares_with(50, 8, 8)
   expect outlook(tab) == ["$14.30", "108", "331", "39%"]
 }
 
@@ -273,7 +250,7 @@ test "a press counts just over half a second after one on a dialog, however that
   wait(501ms)
   expect is_as_new(tab) and not tab.is_visible("Cancel the piano")
   tap_at(tab, ending.pointer, spot)
-  expect bars(tab, "up_fare") == fares_with(if is_on_bar { 50 } else { 30 }, 2, 2)
+  expect bars(tab, :up_fare) == up_fares_with(if is_on_bar { 50 } else { 30 }, 2, 2)
   expect tab.is_visible("Cancel the piano") == not is_on_bar
 }
 
@@ -293,7 +270,7 @@ test "the half second runs from the end of the closing press, and no dropped pre
   wait(gap - 300ms)
   tap_at(tab, pointer, spot)
   expect not tab.is_visible(css("dialog"))
-  expect bars(tab, "up_fare") == fares_with(if gap > 500ms { 50 } else { 30 }, 0, 0)
+  expect bars(tab, :up_fare) == up_fares_with(if gap > 500ms { 50 } else { 30 }, 0, 0)
 }
 
 test "a finger that rests on the handbook as Escape closes it doesn't press the Undo beneath" {
@@ -305,7 +282,7 @@ test "a finger that rests on the handbook as Escape closes it doesn't press the 
   press_at(tab, :finger, spot)
   tab.press("escape")
   tab.finger_up()
-  expect bars(tab, "trips")[15] == "4"
+  expect bars(tab, :trips)[15] == "4"
 }
 
 test "a press that outlasts its dialog does nothing to what's beneath, and the next one counts" {
@@ -323,7 +300,7 @@ test "a press that outlasts its dialog does nothing to what's beneath, and the n
   expect state(tab) == before
   wait(501ms)
   tap_at(tab, pointer, spot)
-  expect tab.screen() != before[0]
+  expect tab.screen() != before.shown
 }
 
 test "a press that a dialog opens over does nothing to that dialog" {

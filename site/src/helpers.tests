@@ -1,6 +1,6 @@
 // The figures that the page tests expect for day 1 were worked out apart from this program.
 import test_tabs { BoundingBox, BrowserTab, css, open_blank_tab }
-import ./rules/timetable { Setting, hour_count }
+import ./rules/timetable { Hour, Setting, Timetable, hour_count }
 
 pub type Pointer = mouse | finger
 
@@ -92,11 +92,23 @@ pub fn tap_at(tab: BrowserTab, pointer: Pointer, spot: Spot) {
   let_go(tab, pointer)
 }
 
+pub fn swipe_up(tab: BrowserTab, start: Spot, distance: F64) {
+  press_at(tab, :finger, start)
+  move_to(tab, :finger, Spot { x: start.x, y: start.y - distance })
+  tab.finger_up()
+}
+
 // How far down the page has been scrolled.
 pub fn scrolled(tab: BrowserTab) -> F64 { -tab.bounding_box(css("html")).y }
 
 // The day, the weather, the time and the cash.
 pub fn almanac(tab: BrowserTab) -> List<Text> { tab.texts(css(".almanac > *")) }
+
+// What the till shows, in cents.
+pub fn cash(tab: BrowserTab) -> Int {
+  almanac(tab)[3].replace("−", "-").replace("$", "").replace(",", "").replace(".", "").to_int()
+    else panic("that isn't money")
+}
 
 // Plays the first `minutes` of the day, and pauses.
 pub fn play_for(tab: BrowserTab, minutes: Int) {
@@ -111,7 +123,38 @@ pub fn play_for(tab: BrowserTab, minutes: Int) {
 pub fn outlook(tab: BrowserTab) -> List<Text> { tab.texts(css(".outlook dd")) }
 
 // The figures over one setting's sixteen bars.
-pub fn bars(tab: BrowserTab, setting: Str) -> List<Text> { tab.texts(css(".{setting} .bar")) }
+pub fn bars(tab: BrowserTab, setting: Setting) -> List<Text> {
+  tab.texts(css(".{setting.name} .bar"))
+}
+
+// The bars of a new game's uphill fares, with some hours changed.
+pub fn up_fares_with(fare: Int, first: Hour, last: Hour) -> List<Text> {
+  List.filled_by(hour_count, hour => if first <= hour <= last { "{fare}" } else { "30" })
+}
+
+// Whether every bar is where a new game has it.
+pub fn is_as_new(tab: BrowserTab) -> Bool {
+  Setting.all.all(setting => {
+    bars(tab, setting) == List.filled(hour_count, "{Timetable().get(setting, 0)}")
+  })
+}
+
+// How tall one of a chart's bars is, as a percentage.
+pub fn percent_high(tab: BrowserTab, selector: Str) -> F64 {
+  style = tab.attribute(css(selector), "style") else ""
+  style.replace("height: ", "").replace("%;", "").to_float() else panic("that has no height")
+}
+
+// All that a press could change. What's `shown` includes whether Undo and Redo are on.
+pub data State { shown: Text, saved: Text?, focused: List<Text> }
+
+pub fn state(tab: BrowserTab) -> State {
+  State {
+    shown: tab.screen(),
+    saved: tab.stored(:local, "railway"),
+    focused: tab.texts(css(":focus")),
+  }
+}
 
 pub fn repeat_key(tab: BrowserTab, target: Str, key: Str, times: Int) {
   for _ in 0..times { tab.press_in(target, key) }

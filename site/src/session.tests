@@ -27,7 +27,7 @@ test "an edit can be undone and redone later in its hour, and the forecast still
     tab.click("Redo")
   }
 
-  expect bars(tab, "down_fare")[0] == if is_redone { "10" } else { "15" }
+  expect bars(tab, :down_fare)[0] == if is_redone { "10" } else { "15" }
   expect_forecast_comes_true(tab)
 }
 
@@ -64,7 +64,7 @@ test "another tab's edit stops the day, and can't be erased by this tab's Undo" 
   second.press_in("Trips at 08:00", "down")
   wait(2s)
   expect almanac(first)[2] == "06:00" and first.is_visible("Open the line")
-  expect first.is_disabled("Undo") and bars(first, "trips")[..3] == ["3", "4", "2"]
+  expect first.is_disabled("Undo") and bars(first, :trips)[..3] == ["3", "4", "2"]
 }
 
 test "a tab that missed another's purchase doesn't pay for it again" {
@@ -90,7 +90,7 @@ test "a tab that missed another's timetable doesn't write its own over it" {
   tab.store(:local, "railway", theirs, is_heard: false)
   tab.press_in("Trips at 21:00", "up")
   tab.reload()
-  expect bars(tab, "up_fare") == List.filled(16, "50")
+  expect bars(tab, :up_fare) == List.filled(16, "50")
 }
 
 // Every control that saves, but for starting over.
@@ -135,6 +135,6 @@ test "whatever a stale tab saves, all that the other tab did is kept" {
   if control.starts_with("Build") { _ = theirs.build(:cistern) }
   expect json.decode<Game>(tab.stored(:local, "railway") else "") == theirs
   tab.click("Timetable")
-  expect bars(tab, "trips") == theirs.timetable.hours.map(hour => "{hour.trips}")
+  expect bars(tab, :trips) == theirs.timetable.hours.map(hour => "{hour.trips}")
   expect tab.is_disabled("Undo") and tab.is_disabled("Redo")
 }

@@ -42,7 +42,7 @@ fn redraw_for_the_piano() -> BrowserTab {
   tab
 }
 
-fn fare_at_eleven(tab: BrowserTab) -> Text { bars(tab, "down_fare")[5] }
+fn fare_at_eleven(tab: BrowserTab) -> Text { bars(tab, :down_fare)[5] }
 
 test "case 2: going back leaves the booking, and can be undone" {
   tab = redraw_for_the_piano()
@@ -104,7 +104,7 @@ test "case 6: going back puts back every setting, as one step for Undo and Redo"
   redrawn = all_bars(tab)
   expect outlook(tab)[..2] == ["$12.55", "116"]
   tab.click("Back to usual")
-  expect all_bars(tab) == kept and bars(tab, "trips")[1] == "6"
+  expect all_bars(tab) == kept and bars(tab, :trips)[1] == "6"
   expect outlook(tab)[..2] == ["$13.65", "111"]
   tab.click("Undo")
   expect all_bars(tab) == redrawn
@@ -116,7 +116,7 @@ test "case 7: an old save has no usual timetable, and starting over forgets one"
   hours = List.filled(16, json.fill_raw(`{"down_fare": -5, "up_fare": 45, "trips": 4}`))
   tab = open_game(json.fill(`{"day_number": 4, "cash": 900, "timetable": {"hours": ?}}`, hours))
   expect almanac(tab) == ["Day 4", "Rain", "06:00", "$9.00"]
-  expect bars(tab, "up_fare") == List.filled(16, "45") and enabled(tab) == ["Keep as usual"]
+  expect bars(tab, :up_fare) == List.filled(16, "45") and enabled(tab) == ["Keep as usual"]
   tab.click("Keep as usual")
   for button in ["How to play", "New railway", "Start over"] { tab.click(button) }
   tab.press_in("Trips at 07:00", "up")
@@ -129,11 +129,11 @@ test "going back leaves an hour that's over until the next morning" {
   for hour in ["06:00", "07:00"] { tab.press_in("Downhill fare at {hour}", "up") }
   play_for(tab, 60)
   tab.click("Back to usual")
-  expect bars(tab, "down_fare")[..2] == ["20", "15"] and enabled(tab) == ["Keep as usual"]
+  expect bars(tab, :down_fare)[..2] == ["20", "15"] and enabled(tab) == ["Keep as usual"]
   tab.click("Skip to evening")
   tab.click("Next morning")
   tab.click("Back to usual")
-  expect bars(tab, "down_fare")[..2] == ["15", "15"] and enabled(tab).is_empty()
+  expect bars(tab, :down_fare)[..2] == ["15", "15"] and enabled(tab).is_empty()
 }
 
 test "keeping again replaces the usual timetable, and Undo and Redo don't touch it" {
@@ -208,9 +208,9 @@ test "both buttons work by keyboard, and the keys still do once a press has disa
   for _ in 0..2 { tab.press("shift+tab") }
   expect tab.is_focused("Back to usual")
   tab.press("space")
-  expect bars(tab, "down_fare")[0] == "15"
+  expect bars(tab, :down_fare)[0] == "15"
   tab.press("ctrl+z")
-  expect bars(tab, "down_fare")[0] == "20"
+  expect bars(tab, :down_fare)[0] == "20"
 }
 
 test "on a small phone both buttons can be tapped, and the loads' forecast doesn't hide the focus" {
@@ -225,5 +225,5 @@ test "on a small phone both buttons can be tapped, and the loads' forecast doesn
   tab.tap("Keep as usual")
   tab.press_in("Downhill fare at 06:00", "up")
   tab.tap("Back to usual")
-  expect bars(tab, "down_fare")[0] == "15" and enabled(tab).is_empty()
+  expect bars(tab, :down_fare)[0] == "15" and enabled(tab).is_empty()
 }

@@ -1,6 +1,6 @@
 import json
 import test_tabs { css, open_tab, role, wait }
-import ../helpers { open_game }
+import ../helpers { open_game, percent_high }
 
 with test_tabs
 
@@ -25,8 +25,8 @@ test "a house goes up for every 25 regulars" {
 
   // The busiest hour is now bread's first, with 14 as usual and 10 by habit.
   first_hour = ".census .crowd-bread .hour:first-child"
-  expect tab.attribute(css("{first_hour} .usual"), "style") == "height: 58%;"
-  expect tab.attribute(css("{first_hour} .habit"), "style") == "height: 41%;"
+  expect percent_high(tab, "{first_hour} .usual") == 58.0
+  expect percent_high(tab, "{first_hour} .habit") == 41.0
 }
 
 test "the keyboard can read a bar's numbers, as the pointer can" {

@@ -1,7 +1,7 @@
 import json
 import random
 import test_tabs { BrowserTab, css, open_tab }
-import ../helpers { almanac, open_game }
+import ../helpers { almanac, cash, open_game }
 import ../rules/samples { generous }
 import ../rules/works { Work }
 
@@ -98,11 +98,6 @@ fn old_winner() -> BrowserTab {
   open_game(save)
 }
 
-fn cents_in(amount: Str) -> Int {
-  amount.replace("−", "-").replace("$", "").replace(",", "").replace(".", "").to_int()
-    else panic("that isn't money")
-}
-
 test "the third full day running pays $200 once, and brings an old winner's finale" {
   set_time_limit(120s)
   tab = old_winner()
@@ -115,9 +110,9 @@ test "the third full day running pays $200 once, and brings an old winner's fina
     expect tab.is_visible("$200 due tonight") == (run == 3)
     tab.click("Skip to evening")
     expect tab.count(css(".finale")) == Int(run == 3)
-    before_grants = cents_in(almanac(tab)[3])
+    before_grants = cash(tab)
     tab.reload()
-    expect cents_in(almanac(tab)[3]) - before_grants == if run == 3 { 20_000 } else { 0 }
+    expect cash(tab) - before_grants == if run == 3 { 20_000 } else { 0 }
     expect tab.texts(css(".run"))[0]
       .starts_with(if run == 0 { "Run so far: none" } else { "Run so far: {run} day" })
   }

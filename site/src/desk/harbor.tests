@@ -1,5 +1,5 @@
 import test_tabs { BrowserTab, css, open_tab, wait }
-import ../helpers { almanac, open_game, outlook, play_for, repeat_key }
+import ../helpers { almanac, cash, open_game, outlook, play_for, repeat_key }
 
 with test_tabs
 
@@ -107,10 +107,6 @@ test "the forecast says when no car is due" {
   expect outlook(tab)[0] == "$24.60"
   tab.click("Book the church bell")
   expect prospects(tab) == ["Church bell won’t go: no car is due."] and outlook(tab)[0] == "−$5.40"
-}
-
-fn cash(tab: BrowserTab) -> Int {
-  almanac(tab)[3].replace("$", "").replace(".", "").to_int() else panic("the cash isn't a number")
 }
 
 test "a load whose cars are canceled is forfeited at the end of its hour, and no sooner" {

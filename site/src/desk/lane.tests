@@ -1,21 +1,12 @@
 import random
 import test_tabs { BrowserTab, css, open_tab, wait }
 import ../helpers {
-  Spot, almanac, bar_top, bars, move_to, open_game, outlook, phone, play_for, press_at, repeat_key,
-  scroll_to, scrolled, tap_at,
+  almanac, bar_top, bars, move_to, open_game, outlook, phone, play_for, press_at, repeat_key,
+  scroll_to, scrolled, swipe_up, tap_at, up_fares_with,
 }
 import ../rules/timetable { Timetable }
 
 with test_tabs
-
-fn down_fares(tab: BrowserTab) -> Text { tab.texts(css(".down_fare .bar")).join(" ") }
-
-// Points at an hour of the downhill fares, where a height of 0 is the bottom and 1 is the top.
-fn point(tab: BrowserTab, hour: Int, height: F64) {
-  lane = tab.bounding_box(css(".down_fare"))
-  x = lane.width * (F64(hour) + 0.5) / 16.0
-  tab.point_at(css(".down_fare"), x, 1.0 + (lane.height - 2.0) * (1.0 - height))
-}
 
 test "paying the stone to ride down at eleven lifts the whole day's forecast" {
   tab = open_tab("/")
@@ -31,23 +22,22 @@ test "the keys move along the hours, and stop at the ends of a range" {
   tab.press_in("Trips at 06:00", "left")
   tab.press("right")
   for _ in 0..5 { tab.press("up") }
-  expect tab.texts(css(".trips .bar"))[..3] == ["3", "6", "3"]
+  expect bars(tab, :trips)[..3] == ["3", "6", "3"]
 }
 
 test "a quick drag sets every hour that it crosses, and is undone in one step" {
   tab = open_tab("/")
-  point(tab, 5, 0.0)
-  tab.pointer_down()
-  point(tab, 8, 0.0)
-  point(tab, 9, 1.0)
+  press_at(tab, :mouse, bar_top(tab, :down_fare, 5, -25))
+  move_to(tab, :mouse, bar_top(tab, :down_fare, 8, -25))
+  move_to(tab, :mouse, bar_top(tab, :down_fare, 9, 70))
   tab.pointer_up()
-  point(tab, 12, 1.0)
+  move_to(tab, :mouse, bar_top(tab, :down_fare, 12, 70))
   drawn = "15 15 15 15 15 −25 −25 −25 −25 70 15 15 15 15 15 15"
-  expect down_fares(tab) == drawn and tab.is_focused("Downhill fare at 15:00")
+  expect bars(tab, :down_fare).join(" ") == drawn and tab.is_focused("Downhill fare at 15:00")
   tab.click("Undo")
   expect outlook(tab)[0] == "$13.65" and tab.is_disabled("Undo")
   tab.click("Redo")
-  expect down_fares(tab) == drawn
+  expect bars(tab, :down_fare).join(" ") == drawn
 }
 
 test "an hour's outline goes round its figure, however tall the bar" {
@@ -69,7 +59,7 @@ test "a press just above a lane draws nothing" {
   lane_top = tab.bounding_box(css(".down_fare")).y - tab.bounding_box(css(".planner")).y
   tab.point_at(css(".planner"), 20.0, lane_top - 7.0)
   tab.pointer_down()
-  expect down_fares(tab).starts_with("15 15")
+  expect bars(tab, :down_fare)[..2] == ["15", "15"]
 }
 
 test "an interrupted touch draws no more" {
@@ -77,8 +67,8 @@ test "an interrupted touch draws no more" {
   tab.finger_down(css(".down_fare"), 5.0, 1.0)
   tab.finger_move(css(".down_fare"), 25.0, 1.0)
   tab.cancel_touch()
-  point(tab, 3, 0.0)
-  expect down_fares(tab).starts_with("70 15 15 15 15")
+  move_to(tab, :mouse, bar_top(tab, :down_fare, 3, -25))
+  expect bars(tab, :down_fare)[..5] == ["70", "15", "15", "15", "15"]
 }
 
 test "an hour that's past can't be changed, even by Undo" {
@@ -88,7 +78,7 @@ test "an hour that's past can't be changed, even by Undo" {
   tab.press_in("Downhill fare at 06:00", "up")
   expect tab.is_disabled("Undo")
   tab.press_in("Downhill fare at 07:00", "down")
-  expect down_fares(tab).starts_with("20 10 15")
+  expect bars(tab, :down_fare)[..3] == ["20", "10", "15"]
 }
 
 test "a change in the middle of an hour leaves the trips that have gone, and the forecast comes true" {
@@ -103,13 +93,12 @@ test "a change in the middle of an hour leaves the trips that have gone, and the
 
 test "a drag that closing time interrupts doesn't go on drawing the next morning" {
   tab = open_tab("/")
-  point(tab, 0, 1.0)
-  tab.pointer_down()
+  press_at(tab, :mouse, bar_top(tab, :down_fare, 0, 70))
   tab.press("e")
   tab.pointer_up()
   tab.click("Next morning")
-  point(tab, 3, 0.0)
-  expect down_fares(tab).starts_with("70 15 15 15 15")
+  move_to(tab, :mouse, bar_top(tab, :down_fare, 3, -25))
+  expect bars(tab, :down_fare)[..5] == ["70", "15", "15", "15", "15"]
 }
 
 test "an edit to the evening can still be undone after the hour has turned" {
@@ -120,30 +109,30 @@ test "an edit to the evening can still be undone after the hour has turned" {
   play_for(tab, 60)
   expect not tab.is_disabled("Undo")
   tab.click("Undo")
-  expect down_fares(tab) == "25" + " 15".repeat(15) and tab.is_disabled("Undo")
+  expect bars(tab, :down_fare).join(" ") == "25" + " 15".repeat(15) and tab.is_disabled("Undo")
   tab.click("Redo")
-  expect down_fares(tab) == "25" + " 15".repeat(14) + " 20" and tab.is_disabled("Redo")
+  expect bars(tab, :down_fare).join(" ") == "25" + " 15".repeat(14) + " 20"
+    and tab.is_disabled("Redo")
 }
 
 test "a drag that goes on after an Undo is a step of its own" {
   tab = open_tab("/")
   tab.press_in("Downhill fare at 06:00", "up")
-  point(tab, 8, 0.0)
-  tab.pointer_down()
+  press_at(tab, :mouse, bar_top(tab, :down_fare, 8, -25))
   tab.press("ctrl+z")
-  point(tab, 10, 0.0)
+  move_to(tab, :mouse, bar_top(tab, :down_fare, 10, -25))
   tab.pointer_up()
   expect tab.is_disabled("Redo")
   tab.click("Undo")
-  expect down_fares(tab) == "20" + " 15".repeat(15)
+  expect bars(tab, :down_fare).join(" ") == "20" + " 15".repeat(15)
 }
 
 // Presses a button until it's off, and expects each press to change something.
 fn press_to_the_end(tab: BrowserTab, button: Str) {
   while not tab.is_disabled(button) {
-    before = down_fares(tab)
+    before = bars(tab, :down_fare)
     tab.click(button)
-    expect down_fares(tab) != before
+    expect bars(tab, :down_fare) != before
   }
 }
 
@@ -153,8 +142,7 @@ test "however the day goes, Undo leads back to the morning's fares for the hours
   tab = open_tab("/")
   tab.set_frame_rate(4)
   tab.click("10×")
-  point(tab, 15, 0.0)
-  tab.pointer_down()
+  press_at(tab, :mouse, bar_top(tab, :down_fare, 15, -25))
   for _ in 0..14 {
     match dice.below(7) {
       0 => tab.press("ctrl+z")
@@ -168,19 +156,22 @@ test "however the day goes, Undo leads back to the morning's fares for the hours
         tab.press("p")
         while almanac(tab)[2] < clock_time(hour * 60) { wait(250ms) }
         tab.press("p")
-        past.push(tab.texts(css(".down_fare .bar"))[hour - 1])
+        past.push(bars(tab, :down_fare)[hour - 1])
       }
-      else => point(tab, dice.below(6), dice.float())
+      else => {
+        (any_hour, any_fare) = (dice.below(6), (dice.float() * 96.0).to_int_clamped(0, 95) - 25)
+        move_to(tab, :mouse, bar_top(tab, :down_fare, any_hour, any_fare))
+      }
     }
   }
 
   tab.pointer_up()
   press_to_the_end(tab, "Redo")
-  latest = down_fares(tab)
+  latest = bars(tab, :down_fare)
   press_to_the_end(tab, "Undo")
-  expect tab.texts(css(".down_fare .bar")) == past + List.filled(16 - hour, "15")
+  expect bars(tab, :down_fare) == past + List.filled(16 - hour, "15")
   press_to_the_end(tab, "Redo")
-  expect down_fares(tab) == latest
+  expect bars(tab, :down_fare) == latest
 }
 
 test "a swipe up from the bars scrolls the page and changes nothing, and a tap sets one bar" {
@@ -188,16 +179,14 @@ test "a swipe up from the bars scrolls the page and changes nothing, and a tap s
   tab = open_game(screen: phone)
   scroll_to(tab, css(".up_fare"), 600.0)
   (start, before) = (bar_top(tab, :up_fare, 8, 30), scrolled(tab))
-  press_at(tab, :finger, start)
-  move_to(tab, :finger, Spot { ..start, y: start.y - 200.0 })
-  tab.finger_up()
-  expect bars(tab, "up_fare") == List.filled(16, "30") and tab.is_disabled("Undo")
+  swipe_up(tab, start, 200.0)
+  expect bars(tab, :up_fare) == List.filled(16, "30") and tab.is_disabled("Undo")
   expect scrolled(tab) > before + 100.0 and tab.stored(:local, "railway") is none
   tab.reload()
   expect outlook(tab)[0] == "$13.65"
   scroll_to(tab, css(".up_fare"), 400.0)
   tap_at(tab, :finger, bar_top(tab, :up_fare, 8, 50))
-  expect bars(tab, "up_fare").join(" ") == "30 ".repeat(8) + "50" + " 30".repeat(7)
+  expect bars(tab, :up_fare) == up_fares_with(50, 8, 8)
   expect outlook(tab)[0] == "$14.05"
 }
 
@@ -209,8 +198,8 @@ test "a finger that's dragged level sets every hour, as one step, and doesn't sc
   press_at(tab, :finger, bar_top(tab, :up_fare, 0, 45))
   move_to(tab, :finger, bar_top(tab, :up_fare, 15, 45))
   tab.finger_up()
-  expect bars(tab, "up_fare") == List.filled(16, "45") and scrolled(tab) == before
+  expect bars(tab, :up_fare) == List.filled(16, "45") and scrolled(tab) == before
   expect outlook(tab) == ["$18.60", "100", "329", "34%"]
   tab.tap("Undo")
-  expect bars(tab, "up_fare") == List.filled(16, "30") and tab.is_disabled("Undo")
+  expect bars(tab, :up_fare) == List.filled(16, "30") and tab.is_disabled("Undo")
 }

@@ -1,17 +1,18 @@
 import json
 import test_tabs { BrowserTab, css, open_tab }
-import ../helpers { open_game, play_for, repeat_key }
+import ../helpers { open_game, percent_high, play_for, repeat_key }
 import ../rules/samples { all_day }
 import ../rules/timetable { Service }
 
 with test_tabs
 
-// The heights of one bar's riders, water and walkers.
-fn heights(tab: BrowserTab, hour: Int, direction: Str) -> List<Text> {
-  ["rode", "water", "walked"].map(part => {
-    style = tab.attribute(css(".pair:nth-child({hour + 1}) .{direction} .{part}"), "style") else ""
-    style.replace("height:", "").replace(";", "").trim()
-  })
+// The height of one part of an hour's bar, as a percentage.
+fn height(tab: BrowserTab, hour: Int, direction: Str, part: Str) -> F64 {
+  percent_high(tab, ".pair:nth-child({hour + 1}) .{direction} .{part}")
+}
+
+fn heights(tab: BrowserTab, hour: Int, direction: Str) -> List<F64> {
+  ["rode", "water", "walked"].map(part => height(tab, hour, direction, part))
 }
 
 test "the hour's card says who rides, and what they'll bear" {
@@ -39,9 +40,9 @@ test "a past hour's steppers are off" {
 // walks.
 test "the bars are in proportion to the weights" {
   tab = open_tab("/")
-  expect heights(tab, 1, "down") == ["67.6%", "0%", "31.8%"]
-  expect heights(tab, 5, "down") == ["2.2%", "36.2%", "61.6%"]
-  expect heights(tab, 5, "up") == ["23.2%", "0%", "17.3%"]
+  expect heights(tab, 1, "down") == [67.6, 0.0, 31.8]
+  expect heights(tab, 5, "down") == [2.2, 36.2, 61.6]
+  expect heights(tab, 5, "up") == [23.2, 0.0, 17.3]
 }
 
 test "the reservoir's chart shows its level, and the hours when it's short" {
@@ -55,7 +56,7 @@ test "the reservoir's chart shows its level, and the hours when it's short" {
 test "water that's brought back tops the uphill bar, and is in the evening's books" {
   tab = open_game(`{"water": 20, "built": ["return_tank"]}`)
   for hour in 7..22 { repeat_key(tab, "Trips at {hour.zero_pad(2)}:00", "down", 3) }
-  expect heights(tab, 0, "up") == ["24.6%", "7.1%", "0%"]
+  expect heights(tab, 0, "up") == [24.6, 7.1, 0.0]
   tab.click("Skip to evening")
   expect tab.texts(css("dialog dd"))[..5] == ["16", "413", "3 buckets", "9 buckets", "100%"]
 }
@@ -70,18 +71,13 @@ test "a full reservoir isn't blamed for a tank that's too small" {
   expect tab.has_text(css(".operator"), "The tank is too small at 06:00.")
 }
 
-fn percent_high(tab: BrowserTab, part: Str) -> F64 {
-  style = tab.attribute(css(".pair:nth-child(6) {part}"), "style") else ""
-  style.replace("height: ", "").replace("%;", "").to_float() else panic("no height")
-}
-
 // The 11:55 is the hour's only car, and lifts the piano's 800 kg with 920 kg of water.
 test "a load is in its hour's uphill bar only if it's carried" {
   tab = open_game(`{"booked": ["piano"], "built": ["long_cars"]}`)
   repeat_key(tab, "Downhill fare at 11:00", "up", 11)
   repeat_key(tab, "Trips at 11:00", "down", 2)
-  ratio = percent_high(tab, ".up .cargo") / percent_high(tab, ".down .water")
+  ratio = height(tab, 5, "up", "cargo") / height(tab, 5, "down", "water")
   expect ratio.is_near(800.0 / 920.0, 0.01)
   tab.press("down")
-  expect percent_high(tab, ".up .cargo") == 0.0
+  expect height(tab, 5, "up", "cargo") == 0.0
 }

@@ -17,7 +17,7 @@ test "a level drag into a loss sets every hour alike, in a window 980 px wide" {
   tab = open_game(screen: Screen(:mouse, 980, 800))
   tab.click("Book the boiler")
   moves = drag_level(tab, :mouse, :down_fare, -10)
-  expect bars(tab, "down_fare") == List.filled(16, "−10") and moves == []
+  expect bars(tab, :down_fare) == List.filled(16, "−10") and moves == []
   expect outlook(tab) == ["−$2.00", "308", "121", "71%"]
 }
 
@@ -121,7 +121,7 @@ test "a level drag is level and moves nothing, however far the page is scrolled"
   tab.click("Look at 17:00")
   scroll_to(tab, css(".lane.{setting.name}"), y)
   expect drag_level(tab, pointer, setting, 0, hours_a_move: 3) == []
-  expect bars(tab, setting.name) == List.filled(16, "0")
+  expect bars(tab, setting) == List.filled(16, "0")
 }
 
 test "the notice of an unreadable save doesn't move the bars as it goes" {
@@ -129,7 +129,7 @@ test "the notice of an unreadable save doesn't move the bars as it goes" {
   tab = open_game("nonsense", screen: Screen(:mouse, 1280, 800))
   expect tab.is_visible(css(".unreadable"))
   expect drag_level(tab, :mouse, :up_fare, 45, hours_a_move: 3) == []
-  expect bars(tab, "up_fare") == List.filled(16, "45") and not tab.is_visible(css(".unreadable"))
+  expect bars(tab, :up_fare) == List.filled(16, "45") and not tab.is_visible(css(".unreadable"))
 }
 
 test "a level drag is level even if something else scrolls the page" {
@@ -138,7 +138,7 @@ test "a level drag is level even if something else scrolls the page" {
   press_at(tab, :mouse, first)
   scroll_to(tab, css(".up_fare"), first.y - 20.0)
   move_to(tab, :mouse, last)
-  expect bar_top(tab, :up_fare, 15, 45) != last and bars(tab, "up_fare") == List.filled(16, "45")
+  expect bar_top(tab, :up_fare, 15, 45) != last and bars(tab, :up_fare) == List.filled(16, "45")
 }
 
 test "advice that gains a line beside the bars doesn't scroll them" {

@@ -1,7 +1,9 @@
 // What a finger does on the bars, whichever way it goes and however it ends.
 import random
 import test_tabs { BrowserTab, css }
-import ../helpers { Spot, bar_top, bars, move_to, open_game, phone, press_at, scroll_to, scrolled }
+import ../helpers {
+  Spot, bar_top, bars, move_to, open_game, phone, press_at, scroll_to, scrolled, state,
+}
 import ../rules/timetable { Setting }
 
 with test_tabs
@@ -14,9 +16,6 @@ fn open_edited() -> BrowserTab {
   scroll_to(tab, css(".up_fare"), 400.0)
   tab
 }
-
-// All that's shown, which includes whether Undo and Redo are on, and all that's saved.
-fn state(tab: BrowserTab) -> (Text, Text?) { (tab.screen(), tab.stored(:local, "railway")) }
 
 fn moved(spot: Spot, dx: F64, dy: F64) -> Spot { Spot { x: spot.x + dx, y: spot.y + dy } }
 
@@ -50,7 +49,7 @@ test "a finger that sets off sideways draws from the hour that it touched, and m
   hours = [4.0, -4.0, 1.0, -2.0, 0.5, -0.5][run]
   (setting, first) = any_bar(run)
   tab = open_edited()
-  (before, top) = (bars(tab, setting.name), scrolled(tab))
+  (before, top) = (bars(tab, setting), scrolled(tab))
   level = setting.highest - setting.step
   hour_width = tab.bounding_box(css(".up_fare")).width / 16.0
   start = moved(bar_top(tab, setting, first, level), -hours.clamp(-0.3, 0.3) * hour_width, 0.0)
@@ -64,9 +63,9 @@ test "a finger that sets off sideways draws from the hour that it touched, and m
   var expected = copy before
   for hour in min(first, last)..=max(first, last) { expected[hour] = "{level}" }
   expected[last] = "{setting.highest}"
-  expect bars(tab, setting.name) == expected and scrolled(tab) == top
+  expect bars(tab, setting) == expected and scrolled(tab) == top
   tab.press("ctrl+z")
-  expect bars(tab, setting.name) == before
+  expect bars(tab, setting) == before
 }
 
 type Ending = lifted | canceled | second_finger | dialog
@@ -76,11 +75,11 @@ test "a touch that stays put changes nothing until it's lifted, or at all if it'
   (ending, wobble) = (each(Ending.all), each(0.0, 5.0))
   (setting, hour) = any_bar(Int(ending))
   tab = open_edited()
-  (saved, before) = (state(tab), bars(tab, setting.name))
+  (untouched, before) = (state(tab), bars(tab, setting))
   start = bar_top(tab, setting, hour, setting.highest - setting.step)
   press_at(tab, :finger, start)
   move_to(tab, :finger, moved(start, wobble, wobble))
-  expect state(tab) == saved
+  expect state(tab) == untouched
   match ending {
     :lifted => tab.finger_up()
     :canceled => tab.cancel_touch()
@@ -98,8 +97,8 @@ test "a touch that stays put changes nothing until it's lifted, or at all if it'
 
   var expected = copy before
   if ending == :lifted { expected[hour] = "{setting.highest - setting.step}" }
-  expect bars(tab, setting.name) == expected
-  expect (state(tab).1 == saved.1) == (ending != :lifted)
+  expect bars(tab, setting) == expected
+  expect (state(tab).saved == untouched.saved) == (ending != :lifted)
   expect tab.is_disabled("Redo") == (ending == :lifted)
 }
 
@@ -113,5 +112,5 @@ test "a stray finger doesn't spoil a drag" {
   tab.finger_up(finger: 2)
   move_to(tab, :finger, bar_top(tab, :up_fare, 15, 45))
   tab.finger_up()
-  expect bars(tab, "up_fare") == List.filled(16, "45")
+  expect bars(tab, :up_fare) == List.filled(16, "45")
 }
