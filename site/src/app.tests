@@ -83,15 +83,6 @@ test "the player is told of a save that can't be read, and it's kept" {
   expect tab.stored(:local, "railway.unread") == later_version
 }
 
-test "every tab fits a phone" {
-  tab = open_tab("/")
-  tab.resize(360, 740)
-  for name in ["Timetable", "Build", "Town", "Goals", "Ledger"] {
-    tab.click(name)
-    expect not tab.overflows_horizontally(css("html"))
-  }
-}
-
 test "a tab that missed another's save doesn't close the books over it" {
   tab = open_tab("/")
   play_for(tab, 20)

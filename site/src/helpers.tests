@@ -101,6 +101,8 @@ pub fn swipe_up(tab: BrowserTab, start: Spot, distance: F64) {
 // How far down the page has been scrolled.
 pub fn scrolled(tab: BrowserTab) -> F64 { -tab.bounding_box(css("html")).y }
 
+pub fn scrolls_sideways(tab: BrowserTab) -> Bool { tab.overflows_horizontally(css("html")) }
+
 // The day, the weather, the time and the cash.
 pub fn almanac(tab: BrowserTab) -> List<Text> { tab.texts(css(".almanac > *")) }
 

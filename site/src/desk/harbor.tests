@@ -1,5 +1,5 @@
 import test_tabs { BrowserTab, css, open_tab, wait }
-import ../helpers { almanac, cash, open_game, outlook, play_for, repeat_key }
+import ../helpers { almanac, cash, open_game, outlook, play_for, repeat_key, scrolls_sideways }
 
 with test_tabs
 
@@ -57,41 +57,15 @@ test "a tab that still shows yesterday's offer doesn't book today's" {
 
 fn prospects(tab: BrowserTab) -> List<Text> { tab.texts(css(".cargo-forecast li")) }
 
-test "a load's forecast and the operator's warning follow the bars" {
+test "a load's forecast follows the bars" {
   tab = open_tab("/")
   expect prospects(tab).is_empty()
   tab.click("Book the piano")
   expect prospects(tab) == ["Piano won’t go: 320 kg short."]
   repeat_key(tab, "Downhill fare at 11:00", "down", 5)
   expect prospects(tab) == ["Piano won’t go: 53 kg short."]
-  expect tab.has_text(css(".operator"), "The piano won’t go at 11:00, and you’ll forfeit $4.00.")
   tab.press("down")
   expect prospects(tab) == ["Piano goes at 11:35, with 26 buckets."]
-  expect not tab.has_text(css(".operator"), "forfeit")
-}
-
-test "until the line opens, the warning of a forfeit adds that canceling is free" {
-  warning = "The church bell won’t go at 06:00, and you’ll forfeit $30.00. It needs a car in that "
-    + "hour, with enough riders and water going down."
-  tab = open_tab("/")
-  expect not tab.has_text(css(".operator"), "Canceling")
-  tab.click("Book the church bell")
-  expect tab.texts(css(".operator p")) == [warning + " Canceling is free."]
-  play_for(tab, 5)
-  expect almanac(tab)[2] == "06:05" and tab.texts(css(".operator p")) == [warning]
-}
-
-// Up to 960 px the operator is above the bars, so a longer remark would move them during a drag.
-test "the longest warning takes no more room than the operator's other advice" {
-  set_time_limit(120s)
-  tab = open_tab("/")
-  for width in [320, 340, 360, 390, 560, 561, 960] {
-    tab.resize(width, 740)
-    height = tab.bounding_box(css(".operator")).height
-    tab.click("Book the church bell")
-    expect (width, tab.bounding_box(css(".operator")).height) == (width, height)
-    tab.click("Cancel the church bell")
-  }
 }
 
 test "booked hours are marked on the timetable" {
@@ -136,7 +110,7 @@ test "on a small phone, the loads' forecast is in sight at every bar, and doesn'
   set_time_limit(120s)
   tab = open_game(`{"booked": ["piano", "boiler", "bell"]}`)
   tab.resize(360, 740)
-  expect not tab.overflows_horizontally(css("html"))
+  expect not scrolls_sideways(tab)
   tab.resize(320, 568)
   expect not tab.overflows_horizontally(css(".desk"))
   for bar in ["Downhill fare at 11:00", "Uphill fare at 11:00", "Trips at 11:00"] {

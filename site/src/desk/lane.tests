@@ -1,8 +1,8 @@
+// What a mouse and the keys do on the bars. A finger's tests are in touch.tests.
 import random
 import test_tabs { BrowserTab, css, open_tab, wait }
 import ../helpers {
-  almanac, bar_top, bars, move_to, open_game, outlook, phone, play_for, press_at, repeat_key,
-  scroll_to, scrolled, swipe_up, tap_at, up_fares_with,
+  almanac, bar_top, bars, move_to, open_game, outlook, play_for, press_at, repeat_key,
 }
 import ../rules/timetable { Timetable }
 
@@ -60,15 +60,6 @@ test "a press just above a lane draws nothing" {
   tab.point_at(css(".planner"), 20.0, lane_top - 7.0)
   tab.pointer_down()
   expect bars(tab, :down_fare)[..2] == ["15", "15"]
-}
-
-test "an interrupted touch draws no more" {
-  tab = open_tab("/")
-  tab.finger_down(css(".down_fare"), 5.0, 1.0)
-  tab.finger_move(css(".down_fare"), 25.0, 1.0)
-  tab.cancel_touch()
-  move_to(tab, :mouse, bar_top(tab, :down_fare, 3, -25))
-  expect bars(tab, :down_fare)[..5] == ["70", "15", "15", "15", "15"]
 }
 
 test "an hour that's past can't be changed, even by Undo" {
@@ -172,34 +163,4 @@ test "however the day goes, Undo leads back to the morning's fares for the hours
   expect bars(tab, :down_fare) == past + List.filled(16 - hour, "15")
   press_to_the_end(tab, "Redo")
   expect bars(tab, :down_fare) == latest
-}
-
-test "a swipe up from the bars scrolls the page and changes nothing, and a tap sets one bar" {
-  set_time_limit(120s)
-  tab = open_game(screen: phone)
-  scroll_to(tab, css(".up_fare"), 600.0)
-  (start, before) = (bar_top(tab, :up_fare, 8, 30), scrolled(tab))
-  swipe_up(tab, start, 200.0)
-  expect bars(tab, :up_fare) == List.filled(16, "30") and tab.is_disabled("Undo")
-  expect scrolled(tab) > before + 100.0 and tab.stored(:local, "railway") is none
-  tab.reload()
-  expect outlook(tab)[0] == "$13.65"
-  scroll_to(tab, css(".up_fare"), 400.0)
-  tap_at(tab, :finger, bar_top(tab, :up_fare, 8, 50))
-  expect bars(tab, :up_fare) == up_fares_with(50, 8, 8)
-  expect outlook(tab)[0] == "$14.05"
-}
-
-test "a finger that's dragged level sets every hour, as one step, and doesn't scroll" {
-  set_time_limit(120s)
-  tab = open_game(screen: phone)
-  scroll_to(tab, css(".up_fare"), 400.0)
-  before = scrolled(tab)
-  press_at(tab, :finger, bar_top(tab, :up_fare, 0, 45))
-  move_to(tab, :finger, bar_top(tab, :up_fare, 15, 45))
-  tab.finger_up()
-  expect bars(tab, :up_fare) == List.filled(16, "45") and scrolled(tab) == before
-  expect outlook(tab) == ["$18.60", "100", "329", "34%"]
-  tab.tap("Undo")
-  expect bars(tab, :up_fare) == List.filled(16, "30") and tab.is_disabled("Undo")
 }

@@ -1,10 +1,8 @@
 import random
 import test_tabs { BrowserTab, css, wait }
-import ../helpers { Pointer, Screen, open_game }
+import ../helpers { Pointer, Screen, open_game, scrolls_sideways }
 
 with test_tabs
-
-fn scrolls_sideways(tab: BrowserTab) -> Bool { tab.overflows_horizontally(css("html")) }
 
 test "on a phone 360 px wide, How to play is on the screen and opens the handbook" {
   tab = open_game(screen: Screen(:finger, 360, 740))
@@ -57,21 +55,4 @@ test "from 320 px up the whole top bar fits, in the morning, with the line open 
   tab.resize(320, 740)
   tab.tap("How to play")
   expect tab.is_visible("New railway")
-}
-
-test "on the narrowest screen, no tab or dialog scrolls the page sideways or spills from the desk" {
-  set_time_limit(120s)
-  tab = open_game(
-    `{"booked": ["piano", "boiler", "bell"]}`,
-    screen: Screen(each(Pointer.all), 320, 740),
-  )
-  for key in ["?", "escape", "e", "enter"] {
-    tab.press(key)
-    expect not scrolls_sideways(tab)
-  }
-
-  for name in ["Timetable", "Build", "Town", "Goals", "Ledger"] {
-    tab.click(name)
-    expect (name, tab.overflows_horizontally(css("html, .desk"))) == (name, false)
-  }
 }

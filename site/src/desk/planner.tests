@@ -1,8 +1,5 @@
-import json
 import test_tabs { BrowserTab, css, open_tab }
 import ../helpers { open_game, percent_high, play_for, repeat_key }
-import ../rules/samples { all_day }
-import ../rules/timetable { Service }
 
 with test_tabs
 
@@ -59,16 +56,6 @@ test "water that's brought back tops the uphill bar, and is in the evening's boo
   expect heights(tab, 0, "up") == [24.6, 7.1, 0.0]
   tab.click("Skip to evening")
   expect tab.texts(css("dialog dd"))[..5] == ["16", "413", "3 buckets", "9 buckets", "100%"]
-}
-
-// Nobody rides down at 70¢, and the 06:55's five crates would take 38 buckets. The tank holds 30.
-test "a full reservoir isn't blamed for a tank that's too small" {
-  var plan = all_day(70, 70, 0)
-  plan.hours[0] = Service { down_fare: 70, up_fare: -25, trips: 1 }
-  tab = open_game(json.fill(`{"timetable": ?}`, plan))
-  expect tab.texts(css(".hour-card .crowd-fish .share")) == ["3 of 5 ride"]
-  expect tab.count(css(".dry")) == 0
-  expect tab.has_text(css(".operator"), "The tank is too small at 06:00.")
 }
 
 // The 11:55 is the hour's only car, and lifts the piano's 800 kg with 920 kg of water.

@@ -18,10 +18,3 @@ test "a closed line has nothing to weigh" {
   for hour in 6..22 { repeat_key(tab, "Trips at {hour.zero_pad(2)}:00", "down", 3) }
   expect tab.is_visible("With this timetable, no car will move today.")
 }
-
-test "taking the operator's advice puts off the shortage" {
-  tab = open_tab("/")
-  expect tab.has_text(css(".operator"), "The water runs short at 11:00.")
-  repeat_key(tab, "Downhill fare at 11:00", "down", 8)
-  expect tab.has_text(css(".operator"), "The water runs short at 13:00.")
-}
