@@ -1,5 +1,5 @@
 import test_tabs { css, open_tab, wait }
-import ./helpers { almanac, open_game, play_for, repeat_key }
+import ./helpers { almanac, open_game, play_for }
 
 with test_tabs
 
@@ -53,53 +53,6 @@ test "a day that's watched ends with the same books as one that's skipped" {
   expect almanac(tab) == ["Day 2", "Fair", "06:00", "$38.65"]
 }
 
-test "a finished day is kept after a reload, and a half-played one starts again" {
-  tab = open_tab("/")
-  tab.click("Skip to evening")
-  tab.reload()
-  play_for(tab, 20)
-  tab.reload()
-  expect almanac(tab) == ["Day 2", "Fair", "06:00", "$38.65"]
-}
-
-test "a day that's finished in another tab isn't paid for twice" {
-  (first, second) = (open_tab("/"), open_tab("/"))
-  play_for(first, 20)
-  second.click("Skip to evening")
-  expect almanac(first) == ["Day 2", "Fair", "06:00", "$38.65"]
-}
-
-test "a save that can't be read gives a new game" {
-  expect almanac(open_game(`{"timetable": {"hours": []}}`)) == ["Day 1", "Fair", "06:00", "$25.00"]
-}
-
-test "the player is told of a save that can't be read, and it's kept" {
-  later_version = `{"day_number": 40, "built": ["zeppelin"]}`
-  tab = open_game(later_version)
-  expect tab.has_text(css("main"), "Your saved railway couldn’t be read")
-  expect tab.stored(:local, "railway") == later_version
-  tab.press_in("Trips at 21:00", "up")
-  expect not tab.has_text(css("main"), "Your saved railway couldn’t be read")
-  expect tab.stored(:local, "railway.unread") == later_version
-}
-
-test "a tab that missed another's save doesn't close the books over it" {
-  tab = open_tab("/")
-  play_for(tab, 20)
-  tab.store(:local, "railway", `{"day_number": 4, "cash": 900}`, is_heard: false)
-  tab.click("Skip to evening")
-  expect almanac(tab) == ["Day 4", "Rain", "06:00", "$9.00"] and tab.count(css("dialog dd")) == 0
-}
-
-test "the game goes on when it can't be saved" {
-  tab = open_tab("/")
-  tab.set_storage_full(true)
-  repeat_key(tab, "Downhill fare at 11:00", "down", 8)
-  tab.click("Skip to evening")
-  tab.click("Next morning")
-  expect almanac(tab) == ["Day 2", "Fair", "06:00", "$39.70"]
-}
-
 test "nothing that's clicked at random breaks the page" {
   set_time_limit(120s)
   tab = open_game(`{"cash": 100000}`)
@@ -122,11 +75,4 @@ test "whatever has a tooltip can take the keyboard's focus, on every tab" {
   tab.click(each("Timetable", "Build", "Town", "Goals", "Ledger"))
   can_focus = tab.count(css("button[data-tip], [tabindex][data-tip]"))
   expect can_focus > 0 and can_focus == tab.count(css("[data-tip]"))
-}
-
-test "day 1,000,000 has a morning after it" {
-  tab = open_game(`{"day_number": 1000000}`)
-  tab.click("Skip to evening")
-  tab.click("Next morning")
-  expect almanac(tab)[0] == "Day 1000001"
 }

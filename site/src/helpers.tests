@@ -1,6 +1,10 @@
 // The figures that the page tests expect for day 1 were worked out apart from this program.
-import test_tabs { BoundingBox, BrowserTab, css, open_blank_tab }
+import json
+import test_tabs { BoundingBox, BrowserTab, css, open_blank_tab, open_tab }
+import ./rules/game { Game }
 import ./rules/timetable { Hour, Setting, Timetable, hour_count }
+
+pub const kept_notice = "Kept as your usual timetable."
 
 pub type Pointer = mouse | finger
 
@@ -29,6 +33,10 @@ pub fn open_game(saved_json: Str? = none, screen: Screen? = none) -> BrowserTab 
   tab.store(:local, "railway", saved_json)
   tab.visit("/")
   tab
+}
+
+pub fn saved_game(tab: BrowserTab) -> Game {
+  json.decode<Game>(tab.stored(:local, "railway") else "")
 }
 
 pub fn middle(tab: BrowserTab, target: Str) -> Spot {
@@ -121,8 +129,35 @@ pub fn play_for(tab: BrowserTab, minutes: Int) {
   tab.click("Pause")
 }
 
+// The first timetable is kept, and then 11:00 is redrawn for the piano.
+pub fn redraw_for_the_piano() -> BrowserTab {
+  tab = open_tab("/")
+  tab.click("Keep as usual")
+  tab.click("Book the piano")
+  repeat_key(tab, "Downhill fare at 11:00", "down", 6)
+  expect outlook(tab)[0] == "$20.30"
+  tab
+}
+
 // The profit, the riders, the walkers and the balance that are forecast.
 pub fn outlook(tab: BrowserTab) -> List<Text> { tab.texts(css(".outlook dd")) }
+
+// The loads that are booked, with their hours.
+pub fn booked(tab: BrowserTab) -> List<Text> { tab.texts(css(".offers .booked strong")) }
+
+// Which of the usual timetable's two buttons can be pressed.
+pub fn usual_buttons(tab: BrowserTab) -> List<Text> {
+  buttons: List<Text> = ["Keep as usual", "Back to usual"]
+  buttons.filter(button => tab.is_enabled(button))
+}
+
+// Plays on to closing time, and expects the evening's books to be what was forecast.
+pub fn expect_forecast_comes_true(tab: BrowserTab) {
+  promised = outlook(tab)
+  tab.click("Skip to evening")
+  books = tab.texts(css("dialog dd"))
+  expect [books[6], books[0], books[1], books[3]] == promised
+}
 
 // The figures over one setting's sixteen bars.
 pub fn bars(tab: BrowserTab, setting: Setting) -> List<Text> {

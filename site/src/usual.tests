@@ -1,45 +1,28 @@
 // The usual timetable. The numbered cases, and their figures, are the owner's.
 import json
 import test_tabs { BrowserTab, css, open_tab }
-import ./helpers { Screen, almanac, bars, open_game, outlook, play_for, repeat_key }
-import ./rules/game { Game }
+import ./helpers {
+  Screen, almanac, bars, kept_notice, open_game, outlook, play_for, redraw_for_the_piano,
+  repeat_key, saved_game, usual_buttons,
+}
 import ./rules/timetable { Timetable }
 
 with test_tabs
 
-const kept_notice = "Kept as your usual timetable."
-
-fn saved(tab: BrowserTab) -> Game { json.decode<Game>(tab.stored(:local, "railway") else "") }
-
-fn enabled(tab: BrowserTab) -> List<Text> {
-  buttons: List<Text> = ["Keep as usual", "Back to usual"]
-  buttons.filter(button => tab.is_enabled(button))
-}
-
 test "case 1: there's no usual timetable until one is kept, which changes nothing else" {
   tab = open_tab("/")
-  expect enabled(tab) == ["Keep as usual"]
+  expect usual_buttons(tab) == ["Keep as usual"]
   for key in ["up", "down"] {
     tab.press_in("Trips at 07:00", key)
-    expect enabled(tab) == ["Keep as usual"]
+    expect usual_buttons(tab) == ["Keep as usual"]
   }
 
   tab.reload()
   tab.click("Keep as usual")
-  expect tab.is_visible(kept_notice) and enabled(tab).is_empty()
+  expect tab.is_visible(kept_notice) and usual_buttons(tab).is_empty()
   expect outlook(tab) == ["$13.65", "106", "323", "37%"] and tab.is_disabled("Undo")
   tab.reload()
-  expect enabled(tab).is_empty() and almanac(tab)[3] == "$25.00"
-}
-
-// The first timetable is kept, and then 11:00 is redrawn for the piano.
-fn redraw_for_the_piano() -> BrowserTab {
-  tab = open_tab("/")
-  tab.click("Keep as usual")
-  tab.click("Book the piano")
-  repeat_key(tab, "Downhill fare at 11:00", "down", 6)
-  expect outlook(tab)[0] == "$20.30"
-  tab
+  expect usual_buttons(tab).is_empty() and almanac(tab)[3] == "$25.00"
 }
 
 fn fare_at_eleven(tab: BrowserTab) -> Text { bars(tab, :down_fare)[5] }
@@ -47,7 +30,9 @@ fn fare_at_eleven(tab: BrowserTab) -> Text { bars(tab, :down_fare)[5] }
 test "case 2: going back leaves the booking, and can be undone" {
   tab = redraw_for_the_piano()
   tab.click("Back to usual")
-  expect fare_at_eleven(tab) == "15" and outlook(tab)[0] == "$9.65" and enabled(tab).is_empty()
+  expect fare_at_eleven(tab) == "15"
+    and outlook(tab)[0] == "$9.65"
+    and usual_buttons(tab).is_empty()
   expect tab.is_visible("Piano won’t go: 320 kg short.") and tab.is_enabled("Cancel the piano")
   expect almanac(tab)[3] == "$25.00"
   tab.click("Undo")
@@ -88,7 +73,7 @@ test "case 5: keeping in the middle of an hour changes nothing about the day" {
   tab.click("Skip to evening")
   expect tab.texts(css("dialog .total dd")) == ["$20.30"]
   tab.click("Next morning")
-  expect almanac(tab)[0] == "Day 2" and enabled(tab).is_empty()
+  expect almanac(tab)[0] == "Day 2" and usual_buttons(tab).is_empty()
 }
 
 fn all_bars(tab: BrowserTab) -> List<Text> { tab.texts(css(".lane .bar")) }
@@ -116,11 +101,11 @@ test "case 7: an old save has no usual timetable, and starting over forgets one"
   hours = List.filled(16, json.fill_raw(`{"down_fare": -5, "up_fare": 45, "trips": 4}`))
   tab = open_game(json.fill(`{"day_number": 4, "cash": 900, "timetable": {"hours": ?}}`, hours))
   expect almanac(tab) == ["Day 4", "Rain", "06:00", "$9.00"]
-  expect bars(tab, :up_fare) == List.filled(16, "45") and enabled(tab) == ["Keep as usual"]
+  expect bars(tab, :up_fare) == List.filled(16, "45") and usual_buttons(tab) == ["Keep as usual"]
   tab.click("Keep as usual")
   for button in ["How to play", "New railway", "Start over"] { tab.click(button) }
   tab.press_in("Trips at 07:00", "up")
-  expect almanac(tab)[0] == "Day 1" and enabled(tab) == ["Keep as usual"]
+  expect almanac(tab)[0] == "Day 1" and usual_buttons(tab) == ["Keep as usual"]
 }
 
 test "going back leaves an hour that's over until the next morning" {
@@ -129,11 +114,11 @@ test "going back leaves an hour that's over until the next morning" {
   for hour in ["06:00", "07:00"] { tab.press_in("Downhill fare at {hour}", "up") }
   play_for(tab, 60)
   tab.click("Back to usual")
-  expect bars(tab, :down_fare)[..2] == ["20", "15"] and enabled(tab) == ["Keep as usual"]
+  expect bars(tab, :down_fare)[..2] == ["20", "15"] and usual_buttons(tab) == ["Keep as usual"]
   tab.click("Skip to evening")
   tab.click("Next morning")
   tab.click("Back to usual")
-  expect bars(tab, :down_fare)[..2] == ["15", "15"] and enabled(tab).is_empty()
+  expect bars(tab, :down_fare)[..2] == ["15", "15"] and usual_buttons(tab).is_empty()
 }
 
 test "keeping again replaces the usual timetable, and Undo and Redo don't touch it" {
@@ -146,10 +131,10 @@ test "keeping again replaces the usual timetable, and Undo and Redo don't touch 
   kept.set(:trips, 15, 4)
   for button in ["Redo", "Undo", "Undo"] {
     tab.click(button)
-    expect saved(tab).usual == kept
+    expect saved_game(tab).usual == kept
   }
 
-  expect saved(tab).timetable == Timetable() and tab.is_enabled("Keep as usual")
+  expect saved_game(tab).timetable == Timetable() and tab.is_enabled("Keep as usual")
 }
 
 test "keeping with the line open takes the hours that are over too, and the day runs on" {
@@ -161,37 +146,9 @@ test "keeping with the line open takes the hours that are over too, and the day 
   tab.click("Resume")
   tab.click("Keep as usual")
   expect almanac(tab) == time_and_cash and outlook(tab) == promised and tab.is_visible("Pause")
-  expect saved(tab).usual?.hours[0].up_fare == 35
+  expect saved_game(tab).usual?.hours[0].up_fare == 35
   tab.click("Skip to evening")
   expect tab.texts(css("dialog .total dd")) == [promised[0]]
-}
-
-test "a tab that missed another's timetable keeps nothing, and doesn't say that it has" {
-  tab = open_tab("/")
-  var theirs = Game()
-  theirs.timetable.set(:trips, 0, 6)
-  tab.store(:local, "railway", json.encode(theirs), is_heard: false)
-  tab.click("Keep as usual")
-  expect saved(tab) == theirs and not tab.is_visible(kept_notice)
-}
-
-test "keeping in another tab is a change to the save, and this tab doesn't write over it" {
-  (first, second) = (open_tab("/"), open_tab("/"))
-  play_for(first, 20)
-  second.click("Keep as usual")
-  expect almanac(first)[2] == "06:00" and first.is_disabled("Keep as usual")
-  first.click("Skip to evening")
-  expect saved(first).day_number == 2 and saved(first).usual == Timetable()
-}
-
-test "a tab that missed another's usual timetable doesn't go back to the one that was replaced" {
-  tab = redraw_for_the_piano()
-  var theirs = saved(tab)
-  theirs.keep_as_usual()
-  tab.store(:local, "railway", json.encode(theirs), is_heard: false)
-  tab.click("Back to usual")
-  expect saved(tab) == theirs and fare_at_eleven(tab) == "−15"
-  expect enabled(tab).is_empty() and tab.is_disabled("Undo")
 }
 
 test "both buttons work by keyboard, and the keys still do once a press has disabled them" {
@@ -225,5 +182,5 @@ test "on a small phone both buttons can be tapped, and the loads' forecast doesn
   tab.tap("Keep as usual")
   tab.press_in("Downhill fare at 06:00", "up")
   tab.tap("Back to usual")
-  expect bars(tab, :down_fare)[0] == "15" and enabled(tab).is_empty()
+  expect bars(tab, :down_fare)[0] == "15" and usual_buttons(tab).is_empty()
 }

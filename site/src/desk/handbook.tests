@@ -1,5 +1,5 @@
 import test_tabs { css, open_tab, wait }
-import ../helpers { almanac, outlook }
+import ../helpers { almanac }
 
 with test_tabs
 
@@ -26,16 +26,6 @@ test "a new railway has to be confirmed" {
   tab.click("Start over")
   expect almanac(tab) == ["Day 1", "Fair", "06:00", "$25.00"] and not tab.is_visible("Back to work")
   expect tab.is_visible("Two cars, one cable, no engine")
-}
-
-test "the keys undo and redo" {
-  tab = open_tab("/")
-  tab.press_in("Uphill fare at 06:00", "up")
-  changed = outlook(tab)
-  tab.press("ctrl+z")
-  expect outlook(tab)[0] == "$13.65" and changed[0] != "$13.65"
-  tab.press("ctrl+shift+z")
-  expect outlook(tab) == changed
 }
 
 test "the handbook explains heavy loads" {

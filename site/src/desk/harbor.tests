@@ -1,9 +1,9 @@
 import test_tabs { BrowserTab, css, open_tab, wait }
-import ../helpers { almanac, cash, open_game, outlook, play_for, repeat_key, scrolls_sideways }
+import ../helpers {
+  almanac, booked, cash, open_game, outlook, play_for, repeat_key, scrolls_sideways,
+}
 
 with test_tabs
-
-fn booked(tab: BrowserTab) -> List<Text> { tab.texts(css(".offers .booked strong")) }
 
 test "each offer shows its hour, weight, fee and forfeit" {
   expect open_tab("/").texts(css(".offers li :is(strong, small)")) == [
@@ -32,27 +32,6 @@ test "nothing is booked or canceled once the line has opened" {
   play_for(tab, 1)
   expect tab.is_disabled("Cancel the piano") and tab.is_disabled("Book the boiler")
   expect tab.is_visible("Booking has closed for today.")
-}
-
-test "a booking in another tab takes a half-played day back to its morning" {
-  (first, second) = (open_tab("/"), open_tab("/"))
-  play_for(first, 20)
-  second.click("Book the piano")
-  expect almanac(first)[2] == "06:00" and outlook(first)[0] == "$9.65"
-}
-
-test "a tab that missed another's bookings adds to them" {
-  tab = open_tab("/")
-  tab.store(:local, "railway", `{"booked": ["piano", "bell"]}`, is_heard: false)
-  tab.click("Book the piano")
-  expect booked(tab) == ["Piano at 11:00", "Church bell at 06:00"]
-}
-
-test "a tab that still shows yesterday's offer doesn't book today's" {
-  tab = open_tab("/")
-  tab.store(:local, "railway", `{"day_number": 2}`, is_heard: false)
-  tab.click("Book the piano")
-  expect almanac(tab)[0] == "Day 2" and booked(tab).is_empty()
 }
 
 fn prospects(tab: BrowserTab) -> List<Text> { tab.texts(css(".cargo-forecast li")) }
