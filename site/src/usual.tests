@@ -1,4 +1,4 @@
-// The usual timetable. The numbered cases, and their figures, are the owner's.
+// The usual timetable. What it does with two tabs open is in two_tabs.tests.
 import json
 import test_tabs { BrowserTab, css, open_tab }
 import ./helpers {
@@ -9,7 +9,7 @@ import ./rules/timetable { Timetable }
 
 with test_tabs
 
-test "case 1: there's no usual timetable until one is kept, which changes nothing else" {
+test "there's no usual timetable until one is kept, which changes nothing else" {
   tab = open_tab("/")
   expect usual_buttons(tab) == ["Keep as usual"]
   for key in ["up", "down"] {
@@ -27,7 +27,7 @@ test "case 1: there's no usual timetable until one is kept, which changes nothin
 
 fn fare_at_eleven(tab: BrowserTab) -> Text { bars(tab, :down_fare)[5] }
 
-test "case 2: going back leaves the booking, and can be undone" {
+test "going back leaves the booking, and can be undone" {
   tab = redraw_for_the_piano()
   tab.click("Back to usual")
   expect fare_at_eleven(tab) == "15"
@@ -39,7 +39,7 @@ test "case 2: going back leaves the booking, and can be undone" {
   expect fare_at_eleven(tab) == "−15" and outlook(tab)[0] == "$20.30"
 }
 
-test "case 3: the usual timetable outlasts the night, and nothing goes back by itself" {
+test "the usual timetable outlasts the night, and nothing goes back by itself" {
   tab = redraw_for_the_piano()
   tab.click("Skip to evening")
   tab.click("Next morning")
@@ -52,7 +52,7 @@ test "case 3: the usual timetable outlasts the night, and nothing goes back by i
   expect outlook(tab) == ["$14.10", "108", "332", "39%"]
 }
 
-test "case 4: going back in the middle of an hour leaves the trips that have gone" {
+test "going back in the middle of an hour leaves the trips that have gone" {
   set_time_limit(120s)
   tab = redraw_for_the_piano()
   play_for(tab, 340)
@@ -64,7 +64,7 @@ test "case 4: going back in the middle of an hour leaves the trips that have gon
   expect tab.is_visible("Running 34 trips")
 }
 
-test "case 5: keeping in the middle of an hour changes nothing about the day" {
+test "keeping in the middle of an hour changes nothing about the day" {
   set_time_limit(120s)
   tab = redraw_for_the_piano()
   play_for(tab, 340)
@@ -78,7 +78,7 @@ test "case 5: keeping in the middle of an hour changes nothing about the day" {
 
 fn all_bars(tab: BrowserTab) -> List<Text> { tab.texts(css(".lane .bar")) }
 
-test "case 6: going back puts back every setting, as one step for Undo and Redo" {
+test "going back puts back every setting, as one step for Undo and Redo" {
   tab = open_tab("/")
   repeat_key(tab, "Trips at 07:00", "up", 3)
   tab.click("Keep as usual")
@@ -97,7 +97,7 @@ test "case 6: going back puts back every setting, as one step for Undo and Redo"
   expect all_bars(tab) == kept and tab.is_disabled("Redo")
 }
 
-test "case 7: an old save has no usual timetable, and starting over forgets one" {
+test "an old save has no usual timetable, and starting over forgets one" {
   hours = List.filled(16, json.fill_raw(`{"down_fare": -5, "up_fare": 45, "trips": 4}`))
   tab = open_game(json.fill(`{"day_number": 4, "cash": 900, "timetable": {"hours": ?}}`, hours))
   expect almanac(tab) == ["Day 4", "Rain", "06:00", "$9.00"]

@@ -71,3 +71,13 @@ test "the other dialogs open at their top too" {
   tab.click("New railway")
   expect tab.bounding_box(css("dialog[role=alertdialog] h2")).y >= 0.0
 }
+
+test "the weather that's promised for tomorrow is the weather that comes" {
+  tab = open_game(`{"day_number": 3}`)
+  expect tab.count(css(".rain")) == 0
+  tab.click("Skip to evening")
+  expect tab.is_visible("Tomorrow: Rain. The spring will give 30 buckets an hour.")
+  tab.click("Next morning")
+  expect almanac(tab)[1] == "Rain" and tab.count(css(".rain")) == 1
+  expect tab.has_text(css(".crowd-bread small"), "limits 20 to 50¢")
+}

@@ -45,7 +45,7 @@ test "goals that are met pay their grants, and the next one takes their place" {
   expect tab.texts(css(".next-goal h3")) == ["Goal 3: Spare the spring"]
 }
 
-test "the last goal is celebrated once, and the game goes on" {
+test "meeting every goal is celebrated once, and the game goes on" {
   tab = open_generous(goals_met: [:custom, :thrift, :dividend, :crowds, :harmony, :haulage])
   tab.click("Skip to evening")
   expect tab.has_text(css(".finale"), "You met every goal in 1 day.")

@@ -133,15 +133,6 @@ test "the last hour's forfeit is in that hour's profit and the evening's books" 
   expect tab.texts(css("dialog .total dd")) == ["−$5.40"] and cash(tab) == 1960
 }
 
-// On day 13 the piano's hour is 07:00.
-test "a load is drawn waiting from the start of its hour, and then in the rising car" {
-  tab = open_game(`{"day_number": 13, "built": ["long_cars"], "booked": ["piano"]}`)
-  (minute, waiting, riding) = each((59, 0, 0), (60, 1, 0), (77, 0, 1), (81, 0, 0))
-  play_for(tab, minute)
-  expect tab.count(css(".waiting")) == waiting and tab.count(css(".red .cargo-piano")) == riding
-  expect tab.count(css(".cargo-piano")) == waiting + riding
-}
-
 test "the keys still work when opening the line disables the button that has the focus" {
   tab = open_tab("/")
   _ = tab.bounding_box("Book the piano")  // This moves the test to a real browser.

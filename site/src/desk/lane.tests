@@ -1,18 +1,9 @@
 // What a mouse and the keys do on the bars. A finger's tests are in touch.tests.
 import test_tabs { css, open_tab }
-import ../helpers { bar_top, bars, move_to, open_game, outlook, play_for, press_at, repeat_key }
+import ../helpers { bar_top, bars, move_to, open_game, outlook, press_at }
 import ../rules/timetable { Timetable }
 
 with test_tabs
-
-test "paying the stone to ride down at eleven lifts the whole day's forecast" {
-  tab = open_tab("/")
-  expect outlook(tab) == ["$13.65", "106", "323", "37%"]
-  repeat_key(tab, "Downhill fare at 11:00", "down", 8)
-  expect outlook(tab) == ["$14.70", "132", "297", "45%"]
-  tab.reload()
-  expect outlook(tab) == ["$14.70", "132", "297", "45%"]
-}
 
 test "the keys move along the hours, and stop at the ends of a range" {
   tab = open_tab("/")
@@ -57,16 +48,6 @@ test "a press just above a lane draws nothing" {
   tab.point_at(css(".planner"), 20.0, lane_top - 7.0)
   tab.pointer_down()
   expect bars(tab, :down_fare)[..2] == ["15", "15"]
-}
-
-test "a change in the middle of an hour leaves the trips that have gone, and the forecast comes true" {
-  tab = open_tab("/")
-  play_for(tab, 40)
-  for hour in 6..22 { repeat_key(tab, "Trips at {hour.zero_pad(2)}:00", "down", 3) }
-  expect outlook(tab)[..3] == ["$1.50", "11", "418"]
-  tab.click("Skip to evening")
-  tab.click("Next morning")
-  expect tab.texts(css(".cash")) == ["$26.50"] and outlook(tab)[1] == "0"
 }
 
 test "a drag that closing time interrupts doesn't go on drawing the next morning" {

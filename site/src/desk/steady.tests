@@ -88,7 +88,7 @@ test "no timetable moves the bars or breaks a sum, at any width and whichever go
   }
 }
 
-test "nor does the day's going by, as the till gains a digit" {
+test "the day's going by doesn't move the bars, even as the till gains a digit" {
   set_time_limit(120s)
   pointer = each(Pointer.all)
   tab = open_game(`{"day_number": 2, "cash": 99990}`, screen: Screen(pointer, 320, 800))

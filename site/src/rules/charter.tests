@@ -35,7 +35,7 @@ test "a dividend is $100 after the cars are paid for, to the cent" {
   expect goals_met_by(day_of([], fares: -20_000)) == []
 }
 
-test "the last goal takes all three of its targets" {
+test "bread lifts the sightseers only if all three of its targets are met" {
   (bread, sightseers, balance) = (each(119, 120), each(199, 200), each(89, 90))
   day = day_of([(:bread, bread), (:sightseers, sightseers), (:fish, 500)], balance)
   expect Goal.harmony.is_met_by(day, 0) == ((bread, sightseers, balance) == (120, 200, 90))

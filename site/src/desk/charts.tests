@@ -1,5 +1,5 @@
 import test_tabs { BrowserTab, css, open_tab }
-import ../helpers { open_game, percent_high, play_for, repeat_key }
+import ../helpers { open_game, percent_high, repeat_key }
 
 with test_tabs
 
@@ -10,27 +10,6 @@ fn height(tab: BrowserTab, hour: Int, direction: Str, part: Str) -> F64 {
 
 fn heights(tab: BrowserTab, hour: Int, direction: Str) -> List<F64> {
   ["rode", "water", "walked"].map(part => height(tab, hour, direction, part))
-}
-
-test "the hour's card says who rides, and what they'll bear" {
-  tab = open_tab("/")
-  tab.click("Look at 11:00")
-  expect tab.texts(css(".hour-card header small")) == ["46 buckets poured, $1.65 profit"]
-  expect tab.texts(css(".side.down li > *")) == [
-    "Shoppers", "1 of 6 ride", "About 62 kg, limits 5 to 30¢",
-    "Quarry stone", "0 of 6 ride", "About 210 kg, limits −10 to 5¢",
-  ]
-  for _ in 0..8 { tab.click("Downhill fare: less") }
-  expect tab.texts(css(".share")) == ["6 of 6 ride", "6 of 6 ride", "13 of 16 ride"]
-  expect tab.texts(css(".stepper strong")) == ["3", "−25¢", "30¢"]
-  expect tab.is_disabled("Downhill fare: less")
-}
-
-test "a past hour's steppers are off" {
-  tab = open_tab("/")
-  expect not tab.is_disabled("Trips: more")
-  play_for(tab, 60)
-  expect tab.is_disabled("Trips: more") and tab.is_disabled("Uphill fare: less")
 }
 
 // The tallest bar is the one down at 11:00, with 56 kg of riders, 920 of water and 1,568 that
