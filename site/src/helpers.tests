@@ -18,6 +18,7 @@ pub fn Screen.new(pointer: Pointer, width: Int, height: Int) -> Screen {
   Screen { pointer, width, height }
 }
 
+pub const laptop = Screen(:mouse, 1280, 900)
 pub const phone = Screen(:finger, 412, 780)
 
 // Opens a game with this save, or with none. A field that the JSON leaves out is as in a new game.

@@ -1,5 +1,5 @@
 import test_tabs { css, open_tab }
-import ../helpers { almanac, open_game, play_for }
+import ../helpers { almanac, laptop, open_game, outlook, play_for }
 
 with test_tabs
 
@@ -24,6 +24,20 @@ test "a bakehouse goes up on the hill, and doubles the bread" {
 
   // Of the 28 who come, one is left by the full 06:55, and so counts in the next hour.
   expect tab.texts(css(".crowd-bread .share")) == ["17 of 27 ride"]
+}
+
+test "long cars and ball bearings carry more riders on a smaller margin" {
+  tab = open_game(`{"cash": 20000}`, screen: laptop)
+  tab.click("Build")
+  expect tab.has_text(
+    css(".builder li:has([aria-label^='Build Long cars'])"),
+    "12 places, and a tank of 60 buckets.",
+  )
+  tab.click("Build Long cars for $70")
+  tab.click("Build Ball bearings for $120")
+  expect almanac(tab)[3] == "$10.00"
+  expect tab.texts(css(".weighbridge small")) == ["The car going down has to be 60 kg the heavier."]
+  expect outlook(tab) == ["$17.85", "123", "306", "35%"]
 }
 
 test "nothing is built once the line has opened" {

@@ -1,6 +1,6 @@
 import test_tabs { BrowserTab, css, open_tab, wait }
 import ../helpers {
-  almanac, booked, cash, open_game, outlook, play_for, repeat_key, scrolls_sideways,
+  almanac, booked, cash, laptop, open_game, outlook, play_for, repeat_key, scrolls_sideways,
 }
 
 with test_tabs
@@ -131,6 +131,40 @@ test "the last hour's forfeit is in that hour's profit and the evening's books" 
   tab.click("Skip to evening")
   expect tab.texts(css("dialog dl > div > *"))[10..12] == ["Forfeits for loads left", "−$30.00"]
   expect tab.texts(css("dialog .total dd")) == ["−$5.40"] and cash(tab) == 1960
+}
+
+test "one load's fee and another's forfeit are both in the evening's books" {
+  tab = open_game(screen: laptop)
+  for load in ["piano", "boiler"] { tab.click("Book the {load}") }
+  repeat_key(tab, "Downhill fare at 11:00", "down", 6)
+  expect prospects(tab)
+    == ["Piano goes at 11:35, with 26 buckets.", "Boiler won’t go: 1,500 kg short."]
+  tab.click("Skip to evening")
+  expect tab.texts(css("dialog dl:last-of-type > div > *")) == [
+    "Fares, less what you paid riders", "$22.80",
+    "Fees for loads carried", "$8.00",
+    "Forfeits for loads left", "−$12.00",
+    "Running 35 trips", "−$10.50",
+    "Profit", "$8.30",
+  ]
+  tab.click("Next morning")
+  expect almanac(tab) == ["Day 2", "Fair", "06:00", "$33.30"]
+}
+
+test "a railway that forfeits have put in debt builds nothing, but can still book" {
+  tab = open_game(screen: laptop)
+  for load in ["piano", "boiler", "church bell"] { tab.click("Book the {load}") }
+  tab.click("Skip to evening")
+  tab.click("Next morning")
+  tab.reload()
+  expect almanac(tab) == ["Day 2", "Fair", "06:00", "−$7.35"]
+  tab.click("Build")
+  expect tab.count(css(".builder button")) == 10
+    and tab.count(css(".builder button:disabled")) == 10
+  tab.click("Timetable")
+  tab.click("Book the piano")
+  expect prospects(tab) == ["Piano won’t go: 720 kg short."]
+  expect outlook(tab) == ["$10.10", "108", "331", "39%"]
 }
 
 test "the keys still work when opening the line disables the button that has the focus" {

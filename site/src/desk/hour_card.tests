@@ -1,5 +1,5 @@
 import test_tabs { css, open_tab }
-import ../helpers { play_for }
+import ../helpers { laptop, open_game, outlook, play_for, repeat_key }
 
 with test_tabs
 
@@ -22,4 +22,16 @@ test "a past hour's steppers are off" {
   expect not tab.is_disabled("Trips: more")
   play_for(tab, 60)
   expect tab.is_disabled("Trips: more") and tab.is_disabled("Uphill fare: less")
+}
+
+test "those who wait for the next hour's cars aren't on the card of the hour that they came in" {
+  tab = open_game(screen: laptop)
+  repeat_key(tab, "Trips at 06:00", "down", 3)
+  repeat_key(tab, "Trips at 07:00", "up", 3)
+  repeat_key(tab, "Uphill fare at 07:00", "down", 11)
+  tab.click("Look at 06:00")
+  expect tab.texts(css(".hour-card .muted")) == ["Nobody is going up in this hour."]
+  expect tab.texts(css(".hour-card :is(.name, .share)"))
+    == ["Bread carts", "0 of 13 ride", "Dockers to work", "0 of 5 ride"]
+  expect outlook(tab) == ["$7.70", "102", "327", "34%"]
 }

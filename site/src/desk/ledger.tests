@@ -1,6 +1,6 @@
 import json
 import test_tabs { BrowserTab, css, open_tab, wait }
-import ../helpers { almanac, open_game, play_for }
+import ../helpers { almanac, laptop, open_game, outlook, play_for }
 import ../rules/game { Game, PastDay }
 
 with test_tabs
@@ -105,4 +105,21 @@ test "a past day lists its loads, and one from an older save has none" {
   (loads, desk) =
     (tab.bounding_box(css(".past-days th:last-child")), tab.bounding_box(css(".desk")))
   expect loads.x + loads.width <= desk.x + desk.width
+}
+
+test "the days gone by sort by their profit, one way and then the other" {
+  set_time_limit(120s)
+  tab = open_game(screen: laptop)
+  for _ in 0..5 {
+    tab.click("Skip to evening")
+    tab.click("Next morning")
+  }
+
+  expect almanac(tab) == ["Day 6", "Heat", "06:00", "$112.90"]
+  expect outlook(tab) == ["$13.95", "100", "437", "52%"]
+  tab.click("Ledger")
+  tab.click("Profit")
+  expect read_all(tab, ".past-days") == ["1", "2", "5", "3", "4"]
+  tab.click("Profit")
+  expect read_all(tab, ".past-days") == ["4", "3", "5", "2", "1"]
 }
