@@ -1,4 +1,5 @@
 // How amounts are written.
+import ./rules/timetable { Setting }
 
 fn sign(amount: Int) -> Str {
   if amount < 0 { "−" } else { "" }
@@ -15,6 +16,10 @@ pub fn dollars(amount: Int) -> Text {
 pub fn kilograms(amount: Int) -> Text { "{signed(amount)} kg" }
 
 pub fn buckets(count: Int) -> Text { count.with_noun("bucket", "buckets") }
+
+pub fn setting_value(setting: Setting, value: Int) -> Text {
+  if setting == :trips { "{value}" } else { cents(value) }
+}
 
 pub fn run_so_far(days: Int) -> Text {
   if days == 0 {

@@ -4,8 +4,7 @@ import ../rules/crowds { Crowd }
 import ../rules/report { Flow }
 import ../rules/timetable { Direction, Hour, Setting, clock_time }
 import ../session
-import ../words { buckets, cents, dollars, kilograms, signed }
-import ./lane { describe }
+import ../words { buckets, cents, dollars, kilograms, setting_value, signed }
 
 pub view HourCard(hour: Hour) {
   live tally = session.forecast.hours[hour]
@@ -65,7 +64,7 @@ view Stepper(setting: Setting, hour: Hour) {
     >
       <Icon name={icons.minus}/>
     </button>
-    <strong>{describe(setting, @value)}</strong>
+    <strong>{setting_value(setting, @value)}</strong>
     <button
       class="icon small"
       aria-label="{setting.label}: more"

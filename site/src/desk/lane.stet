@@ -1,9 +1,9 @@
 // One setting's sixteen hours, as a row of bars that can be drawn on or moved by the arrow keys.
 import browser
-import page
+import ../dialogs
 import ../rules/timetable { Hour, Setting, clock_time, hour_count }
 import ../session
-import ../words { cents, signed }
+import ../words { setting_value, signed }
 
 // A finger has set off once it's this many pixels from where it landed.
 const tap_slip = 10.0
@@ -17,10 +17,6 @@ data Landing { at: PointerEvent, can_tap: Bool = true }
 
 // The lanes share this, so that a second finger on any of them interrupts the first.
 var landing: Landing? = none
-
-pub fn describe(setting: Setting, value: Int) -> Text {
-  if setting == :trips { "{value}" } else { cents(value) }
-}
 
 pub view Lane(setting: Setting, edit chosen: Hour) {
   var stroke: Stroke? = none
@@ -136,7 +132,7 @@ pub view Lane(setting: Setting, edit chosen: Hour) {
         aria-valuemin={setting.lowest}
         aria-valuemax={setting.highest}
         aria-valuenow={value}
-        aria-valuetext={describe(setting, value)}
+        aria-valuetext={setting_value(setting, value)}
         aria-readonly={hour < session.this_hour}
         on.keydown={press(event, hour)}
       >
@@ -165,7 +161,7 @@ fn focus_in_place(pointer: PointerEvent, hour: Hour) {
 
 // A dialog that has opened over a finger has interrupted it.
 fn landing_of(pointer: PointerEvent) -> Landing? {
-  if @landing?.at.id == pointer.id and not page.exists("dialog[open]") { @landing } else { none }
+  if @landing?.at.id == pointer.id and dialogs.open_count() == 0 { @landing } else { none }
 }
 
 // How far up the lane a value is, as a percentage.
