@@ -3,7 +3,7 @@ import ./cargo { Bookings, Cargo }
 import ./reservoir { Reservoir }
 import ./riders { Rider, Walker, are_in_order, take_the_stairs }
 import ./timetable { Departure, Direction, Timetable, closing_minute, trip_minutes }
-import ./trips { Rig, Trip, can_lift, has_tank_for_more, lift, load, takes_all_it_can }
+import ./trips { Rig, Trip, can_lift, has_tank_for_more, kg_short_for, plan_trip, takes_all_it_can }
 
 // Wages and wear, in cents.
 pub const trip_cost = 30
@@ -185,8 +185,9 @@ pub fn Day.play_minute(edit self, timetable: Timetable) {
   spec foot = willing(old @foot + going(:up, newcomers), next_car)
   claim are_left_by(@trip_since(old self), top, foot, self)
 
-  // A car that's due is loaded, with all the water that there is by then, unless it's still on the
-  // hill. `one_timetable_misses_no_car` shows that only a change of timetable can bring that about.
+  // A car that's due takes all that it can, with the water that there is by then, unless it's still
+  // on the hill. `one_timetable_misses_no_car` shows that only a change of timetable can bring that
+  // about.
   spec level = min(old @water.level + (old self).trickle(), old @water.capacity)
   spec is_car_due = timetable.has_car_at(old @minute) and (old self).cars_ready_at() == old @minute
   claim if is_car_due and @trip_since(old self)?.cargo is none {
@@ -340,30 +341,38 @@ fn Day.dispatch(edit self, car: Departure) {
     == (@trip_since(old self)?.cargo is none
       and not takes_all_it_can(@trip_since(old self), @rig, @rig.tank, old @top, old @foot))
 
-  var loaded: Trip? = none
-  if @cargo_waiting(car.minute / 60) is some(cargo) {
-    match lift(cargo, @rig, @water, car, @top) {
-      :lifted(haul) => loaded = haul
-      :short(short_kg) => @misses.push(Miss { cargo, short_kg })
+  waiting = @cargo_waiting(car.minute / 60)
+  planned = plan_trip(@rig, @water, car, @top, @foot, waiting)
+  if waiting is some(cargo) and planned?.cargo is none {
+    @misses.push(Miss { cargo, short_kg: kg_short_for(cargo, @rig, @water, @top) })
+  }
+
+  @note_holdups(car, planned)
+  if planned is some(trip) {
+    @water.serve_trip(trip.poured, trip.returned)
+    @top.remove_range(0, trip.down.size)
+    @foot.remove_range(0, trip.up.size)
+    @trips.push(trip)
+  }
+}
+
+// Records whom this car will leave in the queues, and for want of what.
+fn Day.note_holdups(edit self, car: Departure, planned: Trip?) {
+  too_little: Shortage = if has_tank_for_more(planned, @rig, @top, @foot) { :water } else { :tank }
+  match planned {
+    none => @note_holdup(car, @top.size + @foot.size, too_little)
+    some(trip) => {
+      @note_holdup(car, @top.size - trip.down.size, :places)
+
+      // Those who make way for a load aren't held up by any shortage.
+      held_at_foot = if trip.cargo is none { @foot.size - trip.up.size } else { 0 }
+      @note_holdup(
+        car,
+        held_at_foot,
+        if trip.up.size == @rig.places { :places } else { too_little },
+      )
     }
   }
-
-  if loaded is none { loaded = load(@rig, @water, car, @top, @foot) }
-  too_little: Shortage = if has_tank_for_more(loaded, @rig, @top, @foot) { :water } else { :tank }
-  trip = loaded else {
-    @note_holdup(car, @top.size + @foot.size, too_little)
-    return
-  }
-
-  @water.serve_trip(trip.poured, trip.returned)
-  @top.remove_range(0, trip.down.size)
-  @foot.remove_range(0, trip.up.size)
-  @trips.push(trip)
-  @note_holdup(car, @top.size, :places)
-
-  // Those who make way for a load aren't held up by any shortage.
-  if trip.cargo is not none { return }
-  @note_holdup(car, @foot.size, if trip.up.size == @rig.places { :places } else { too_little })
 }
 
 fn Day.note_holdup(edit self, car: Departure, riders: Int, short_of: Shortage) {

@@ -70,20 +70,27 @@ pub spec fn takes_all_it_can(
   lifts_all and lowers_all
 }
 
-// Loads both cars from the front of their queues. If there isn't the water to lift everyone, the
-// last to come are left. It's none if nobody at all can be carried.
-pub fn load(
+// Whether those who'd board at the top, and all the water that the car could take, lift this load.
+pub spec fn can_lift(cargo: Cargo, rig: Rig, level: Int, top: [Rider]) -> Bool {
+  heaviest_kg = total_kg(top[..min(rig.places, top.size)]) + min(rig.tank, level) * bucket_kg
+  outweighs(heaviest_kg, cargo.kg, rig.margin_kg)
+}
+
+// The trip that a car makes when it's due. A load that's `waiting` goes up alone if it can be
+// lifted, even against nobody. Otherwise riders go up, and if there isn't the water to lift them
+// all, the last to come are left. It's none if nothing at all can be carried.
+pub fn plan_trip(
   rig: Rig,
   water: Reservoir,
   departure: Departure,
   top: [Rider],
   foot: [Rider],
+  waiting: Cargo?,
 ) -> Trip? {
   proved require every rider in top { rider.will_ride(departure.down_fare, departure.minute) }
   proved require every rider in foot { rider.will_ride(departure.up_fare, departure.minute) }
   claim if result is some(trip) {
     trip.departure == departure
-      and trip.cargo is none
       and trip.margin_kg == rig.margin_kg
       and trip.down == top[..min(rig.places, top.size)]
       and trip.up.size <= min(rig.places, foot.size)
@@ -92,69 +99,69 @@ pub fn load(
       and trip.returned <= min(rig.return_tank, water.room())
   }
 
-  claim takes_all_it_can(result, rig, water.level, top, foot)
+  claim if waiting is some(cargo) and can_lift(cargo, rig, water.level, top) {
+    result?.cargo == cargo
+  } else {
+    result?.cargo is none and takes_all_it_can(result, rig, water.level, top, foot)
+  }
 
   // The return tank takes all that it can: one more bucket wouldn't fit, or wouldn't be lifted.
   claim if result is some(trip) and trip.returned < min(rig.return_tank, water.room()) {
-    spec rising_kg = total_kg(trip.up) + (trip.returned + 1) * bucket_kg
+    spec rising_kg = total_kg(trip.up) + (trip.cargo?.kg else 0) + (trip.returned + 1) * bucket_kg
     not outweighs(total_kg(trip.down), rising_kg, rig.margin_kg)
   }
 
-  down = top[..min(rig.places, top.size)]
-  down_kg = total_kg(down)
-  for count in reverse 0..=min(rig.places, foot.size) {
-    up = foot[..count]
-    poured = buckets_needed(down_kg, total_kg(up), rig.margin_kg)
-    if poured > min(rig.tank, water.level) { continue }
-    if down.is_empty() and up.is_empty() { return none }
+  down = rig.boarding(top)
+  if waiting is not none and ballasted(rig, water, departure, down, [], waiting) is some(haul) {
+    return haul
+  }
 
-    spare = buckets_to_spare(down_kg, total_kg(up), rig.margin_kg)
-    returned = min(spare, min(rig.return_tank, water.room()))
-    return Trip { departure, down, up, margin_kg: rig.margin_kg, poured, returned }
+  for count in reverse 0..=min(rig.places, foot.size) {
+    if ballasted(rig, water, departure, down, foot[..count], none) is some(trip) { return trip }
   }
 
   none
 }
 
-// Whether those who'd board at the top, and all the water that the car could take, lift this load.
-pub spec fn can_lift(cargo: Cargo, rig: Rig, level: Int, top: [Rider]) -> Bool {
-  heaviest_kg = total_kg(top[..min(rig.places, top.size)]) + min(rig.tank, level) * bucket_kg
-  outweighs(heaviest_kg, cargo.kg, rig.margin_kg)
+// Those at the front of a queue for whom a car has places.
+fn Rig.boarding(self, queue: [Rider]) -> [Rider] { queue[..min(@places, queue.size)] }
+
+fn Rig.most_poured(self, water: Reservoir) -> Int { min(@tank, water.level) }
+
+// The trip that carries just these, with the water that it needs or can bring back. It's none if
+// there's nothing to carry, or too little water.
+fn ballasted(
+  rig: Rig,
+  water: Reservoir,
+  departure: Departure,
+  down: [Rider],
+  up: [Rider],
+  cargo: Cargo?,
+) -> Trip? {
+  proved require every rider in down { rider.will_ride(departure.down_fare, departure.minute) }
+  proved require every rider in up { rider.will_ride(departure.up_fare, departure.minute) }
+  proved require cargo is none or up.is_empty()
+
+  if down.is_empty() and up.is_empty() and cargo is none { return none }
+  (down_kg, up_kg) = (total_kg(down), total_kg(up) + (cargo?.kg else 0))
+  poured = buckets_needed(down_kg, up_kg, rig.margin_kg)
+  if poured > rig.most_poured(water) { return none }
+
+  spare = buckets_to_spare(down_kg, up_kg, rig.margin_kg)
+  returned = min(spare, min(rig.return_tank, water.room()))
+  Trip { departure, down, up, cargo, margin_kg: rig.margin_kg, poured, returned }
 }
 
-pub type Lift = lifted(Trip) | short(kg: Int)
+// How much heavier the descending car would have to be, with all the water that it could take.
+pub fn kg_short_for(cargo: Cargo, rig: Rig, water: Reservoir, top: [Rider]) -> Int {
+  claim (result > 0) == not can_lift(cargo, rig, water.level, top)
 
-// Sends a load up alone, against whoever boards at the top, even if that's nobody.
-pub fn lift(cargo: Cargo, rig: Rig, water: Reservoir, departure: Departure, top: [Rider]) -> Lift {
-  proved require every rider in top { rider.will_ride(departure.down_fare, departure.minute) }
-  claim (result is :lifted(_)) == can_lift(cargo, rig, water.level, top)
-  claim if result is :lifted(trip) {
-    trip.departure == departure
-      and trip.cargo == cargo
-      and trip.margin_kg == rig.margin_kg
-      and trip.down == top[..min(rig.places, top.size)]
-      and trip.poured <= min(rig.tank, water.level)
-      and trip.returned <= min(rig.return_tank, water.room())
-  }
-
-  claim if result is :lifted(trip) and trip.returned < min(rig.return_tank, water.room()) {
-    not outweighs(total_kg(trip.down), cargo.kg + (trip.returned + 1) * bucket_kg, rig.margin_kg)
-  }
-
-  down = top[..min(rig.places, top.size)]
-  down_kg = total_kg(down)
-  short_kg = cargo.kg + rig.margin_kg - down_kg - min(rig.tank, water.level) * bucket_kg
-  if short_kg > 0 { return :short(short_kg) }
-
-  poured = buckets_needed(down_kg, cargo.kg, rig.margin_kg)
-  spare = buckets_to_spare(down_kg, cargo.kg, rig.margin_kg)
-  returned = min(spare, min(rig.return_tank, water.room()))
-  :lifted(Trip { departure, down, up: [], cargo, margin_kg: rig.margin_kg, poured, returned })
+  cargo.kg + rig.margin_kg - total_kg(rig.boarding(top)) - rig.most_poured(water) * bucket_kg
 }
 
 // Whether a whole tankful would have carried someone whom `trip` leaves in these queues.
 pub fn has_tank_for_more(trip: Trip?, rig: Rig, top: [Rider], foot: [Rider]) -> Bool {
-  down = top[..min(rig.places, top.size)]
+  down = rig.boarding(top)
   lifted = trip?.up.size else 0
   if trip is none and down.size > 0 {
     return buckets_needed(total_kg(down), 0, rig.margin_kg) <= rig.tank
