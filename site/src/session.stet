@@ -48,7 +48,7 @@ live undone = @edits.retrace(:undo, @current.timetable, @this_hour)
 live redone = @edits.retrace(:redo, @current.timetable, @this_hour)
 pub live can_undo = @undone is not none
 pub live can_redo = @redone is not none
-live gone_back = @current.back_to_usual(@this_hour)
+live gone_back = @current.usual_from(@this_hour)
 pub live can_keep = @current.usual != @current.timetable
 pub live can_go_back = @gone_back is not none
 pub live cash = @current.cash + @today.profit_during(@this_hour)

@@ -99,9 +99,9 @@ test "a finger that sets off sideways draws from the hour that it touched, and m
   expect bars(tab, setting) == before
 }
 
-type Ending = lifted | canceled | second_finger | dialog
+type Ending = let_go | canceled | second_finger | dialog
 
-test "a touch that stays put changes nothing until it's lifted, or at all if it's interrupted" {
+test "a touch that stays put changes nothing until it's let go, or at all if it's interrupted" {
   set_time_limit(120s)
   (ending, wobble) = (each(Ending.all), each(0.0, 5.0))
   (setting, hour) = any_bar(Int(ending))
@@ -112,7 +112,7 @@ test "a touch that stays put changes nothing until it's lifted, or at all if it'
   move_to(tab, :finger, moved(start, wobble, wobble))
   expect state(tab) == untouched
   match ending {
-    :lifted => tab.finger_up()
+    :let_go => tab.finger_up()
     :canceled => tab.cancel_touch()
     :second_finger => {
       tab.finger_down(css(".up_fare"), 5.0, 5.0, finger: 2)
@@ -127,10 +127,10 @@ test "a touch that stays put changes nothing until it's lifted, or at all if it'
   }
 
   var expected = copy before
-  if ending == :lifted { expected[hour] = "{setting.highest - setting.step}" }
+  if ending == :let_go { expected[hour] = "{setting.highest - setting.step}" }
   expect bars(tab, setting) == expected
-  expect (state(tab).saved == untouched.saved) == (ending != :lifted)
-  expect tab.is_disabled("Redo") == (ending == :lifted)
+  expect (state(tab).saved == untouched.saved) == (ending != :let_go)
+  expect tab.is_disabled("Redo") == (ending == :let_go)
 }
 
 test "a stray finger doesn't spoil a drag" {

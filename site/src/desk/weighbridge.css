@@ -1,8 +1,8 @@
 .weighbridge { min-height: 88px; padding: 10px 16px 12px }
 .beam { display: grid; grid-template-columns: auto 1fr 15.5em; align-items: center; gap: 4px 10px; margin-top: 4px; font-size: 13px }
 .beam p { font-variant-numeric: tabular-nums; white-space: nowrap }
-.loads { display: flex; height: 16px; border-radius: 3px; overflow: hidden }
-.loads > :global(*) { transition: width 0.2s }
+.pan { display: flex; height: 16px; border-radius: 3px; overflow: hidden }
+.pan > :global(*) { transition: width 0.2s }
 
 .down { background: var(--down) }
 .up { background: var(--up) }

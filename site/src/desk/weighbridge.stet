@@ -31,16 +31,16 @@ view Scales(title: Str, trip: Trip) {
   </div>
   <div class="beam">
     <span>"Down"</span>
-    <div class="loads">
-      <Load class="down" kg={@down_kg} full_kg={@full_kg}/>
-      <Load class="water" kg={trip.poured * bucket_kg} full_kg={@full_kg}/>
+    <div class="pan">
+      <Weight class="down" kg={@down_kg} full_kg={@full_kg}/>
+      <Weight class="water" kg={trip.poured * bucket_kg} full_kg={@full_kg}/>
     </div>
     <p>"{kilograms(@down_kg)} + {buckets(trip.poured)}"</p>
     <span>"Up"</span>
-    <div class="loads">
-      <Load class="up" kg={@up_kg} full_kg={@full_kg}/>
-      <Load class="water" kg={trip.returned * bucket_kg} full_kg={@full_kg}/>
-      <Load class="margin" kg={trip.margin_kg} full_kg={@full_kg}/>
+    <div class="pan">
+      <Weight class="up" kg={@up_kg} full_kg={@full_kg}/>
+      <Weight class="water" kg={trip.returned * bucket_kg} full_kg={@full_kg}/>
+      <Weight class="margin" kg={trip.margin_kg} full_kg={@full_kg}/>
     </div>
     <p>
       "{kilograms(@up_kg)} + "
@@ -50,6 +50,6 @@ view Scales(title: Str, trip: Trip) {
   </div>
 }
 
-view Load(kg: Int, full_kg: Int, ...div) {
+view Weight(kg: Int, full_kg: Int, ...div) {
   <div style.width="{(F64(kg) * 100.0 / F64(full_kg)).round_to(1)}%" ...></div>
 }

@@ -10,7 +10,7 @@ test "the scales show the first trip beforehand, and then each one as it leaves"
   play_for(tab, 56)
   expect tab.texts(css(".weighbridge :is(h3, p)"))
     == ["Latest trip, 06:55", "305 kg + 3 buckets", "240 kg + margin"]
-  expect tab.attribute(css(".loads .margin"), "style") == "width: 32.9%;"  // That's 120 kg of 365.
+  expect tab.attribute(css(".pan .margin"), "style") == "width: 32.9%;"  // That's 120 kg of 365.
 }
 
 test "a closed line has nothing to weigh" {

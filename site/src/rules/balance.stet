@@ -1,5 +1,5 @@
 // The arithmetic of two cars on one cable. The cars weigh the same when they're empty, so only
-// their loads are compared.
+// what they carry is compared.
 
 pub const bucket_kg = 20
 

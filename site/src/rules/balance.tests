@@ -4,7 +4,7 @@ test "a part of a bucket is rounded up, and an exact fit isn't" {
   expect buckets_needed(119, 200, 120) == 11
 }
 
-test "two equal loads still need the margin" {
+test "two equal weights still need the margin" {
   expect buckets_needed(0, 0, 120) == 6
   expect buckets_needed(500, 500, 120) == 6
 }

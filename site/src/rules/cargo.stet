@@ -1,5 +1,4 @@
-// The heavy loads that the harbor offers. They're called cargo here, since cars are loaded with
-// riders too.
+// The heavy loads that the harbor offers. What a player calls a load is a `Cargo` in the code.
 import json { Json }
 import ./timetable { Hour, hour_count }
 import ./weather { DayNumber }

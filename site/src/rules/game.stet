@@ -128,8 +128,9 @@ pub fn Game.keep_as_usual(edit self) {
   @usual = @timetable
 }
 
-// The timetable that going back to the usual one leads to, unless that would change nothing.
-pub fn Game.back_to_usual(self, first_hour: Int) -> Timetable? {
+// The timetable with the usual fares and trips from this hour on. It's none if none has been kept,
+// or if that's the timetable as it is.
+pub fn Game.usual_from(self, first_hour: Int) -> Timetable? {
   claim (result is not none)
     == (@usual is some(kept) and any hour in 0..hour_count {
       hour >= first_hour and @timetable.hours[hour] != kept.hours[hour]

@@ -10,9 +10,9 @@ const longest_queue = 13
 pub view Figure(crowd: Crowd, ...g) {
   <g class="figure crowd-{crowd.name}" ...>
     match crowd {
-      :bread => <Cart load="M-7-7q0-7 4.5-7q2.5-5 5 0q4.5 0 4.5 7z"/>
-      :stone => <Cart load="M-7-7v-7h3v-5h9v5h2v7z"/>
-      :fish => <Cart load="M-7-7v-6h2l-2-5l5 2q5-4 9 1l-2 2h2v6z"/>
+      :bread => <Cart outline="M-7-7q0-7 4.5-7q2.5-5 5 0q4.5 0 4.5 7z"/>
+      :stone => <Cart outline="M-7-7v-7h3v-5h9v5h2v7z"/>
+      :fish => <Cart outline="M-7-7v-6h2l-2-5l5 2q5-4 9 1l-2 2h2v6z"/>
       :children => <g transform="scale(0.72)"><Person/></g>
       :sightseers | :tea_parties => <Person extra="M-4-21q7-9 14 1zM2-21h1v11h-1z"/>
       :baskets => <Person extra="M3-11h7l-1 6h-5z"/>
@@ -28,8 +28,9 @@ view Person(extra: Str = "") {
   <path class="coat" d="M-4.5-4l1.5-9q3-2 6 0l1.5 9z{extra}"/>
 }
 
-view Cart(load: Str) {
-  <path class="coat" d={load}/>
+// `outline` is the SVG path of what the cart carries.
+view Cart(outline: Str) {
+  <path class="coat" d={outline}/>
   <path class="timber" d="M-8-7h16v3h-16z"/>
   <circle class="timber" cy="-3" r="3"/>
 }
