@@ -45,7 +45,12 @@ view Page() {
       <div class="column">
         <div class="panel picture">
           if session.current.day_number == 1 and not session.has_opened { <Welcome/> }
-          <Scene town={session.town} day={session.today} clock={session.clock}/>
+          <Scene
+            town={session.town}
+            day={session.today}
+            clock={session.clock}
+            hour={session.this_hour}
+          />
           <Weighbridge/>
         </div>
         <Operator/>

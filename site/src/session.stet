@@ -40,10 +40,12 @@ pub var evening: Evening? = none
 pub live current: Game = @evening?.morning else @saved.value
 pub live is_save_unreadable = @saved.is_unreadable
 pub live town = @current.town()
+pub live bookings = @current.bookings()
 live dawn = @current.dawn()
 pub live today: Day = @running else @dawn
 pub live has_opened = @running is not none
-pub live this_hour = @clock.floor().to_int_clamped() / 60
+pub live this_minute = @clock.floor().to_int_clamped()
+pub live this_hour = @this_minute / 60
 live undone = @edits.retrace(:undo, @current.timetable, @this_hour)
 live redone = @edits.retrace(:redo, @current.timetable, @this_hour)
 pub live can_undo = @undone is not none
@@ -58,9 +60,7 @@ pub live rehearsal = (@replanned else @dawn).played_out(@current.timetable)
 pub live forecast = Report(@rehearsal)
 
 // The day has been played up to the clock, and no further.
-tested claim if @running is some(day) {
-  day.minute == min(@clock.floor().to_int_clamped() + 1, closing_minute)
-}
+tested claim if @running is some(day) { day.minute == min(@this_minute + 1, closing_minute) }
 
 // The forecast never disagrees with what has happened, and so in the end it has come true.
 tested claim @rehearsal.trips.starts_with(@today.trips)

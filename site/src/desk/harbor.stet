@@ -28,7 +28,7 @@ pub view Offers() {
 }
 
 view Offer(cargo: Cargo) {
-  live is_booked = session.current.booked.has(cargo)
+  live is_booked = session.bookings.cargoes.has(cargo)
   live verb = if @is_booked { "Cancel" } else { "Book" }
 
   <li class.booked={@is_booked}>
@@ -52,11 +52,11 @@ view Offer(cargo: Cargo) {
 pub view CargoForecast() {
   live day = session.rehearsal
 
-  <section class="cargo-forecast" hidden={@day.bookings.cargoes.is_empty()}>
+  <section class="cargo-forecast" hidden={session.bookings.cargoes.is_empty()}>
     <div class="hours">
       for hour in 0..hour_count {
         <div>
-          if @day.bookings.at(hour) is some(cargo) {
+          if session.bookings.at(hour) is some(cargo) {
             <span
               class="mark"
               role="img"
@@ -69,7 +69,7 @@ pub view CargoForecast() {
       }
     </div>
     <ul aria-live="polite">
-      for cargo in Cargo.all if @day.bookings.cargoes.has(cargo) {
+      for cargo in Cargo.all if session.bookings.cargoes.has(cargo) {
         <li class.danger={not @day.has_carried(cargo)}>
           <CargoIcon cargo={cargo}/>
           "{cargo.label} {prospect(cargo, @day)}"

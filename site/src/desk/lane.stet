@@ -59,7 +59,7 @@ view Bar(setting: Setting, hour: Hour, edit chosen: Hour) {
     id="set-{setting.name}-{hour}"
     class="hour"
     class.chosen={hour == @chosen}
-    class.booked={session.current.bookings().at(hour) is not none}
+    class.booked={session.bookings.at(hour) is not none}
     role="slider"
     tabindex={if hour == @chosen { 0 } else { -1 }}
     aria-label="{setting.label} at {clock_time(hour * 60)}"

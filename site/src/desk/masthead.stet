@@ -6,8 +6,6 @@ import ../session { Speed }
 import ../words { dollars }
 
 pub view Masthead(on.help) {
-  live minute = session.clock.floor().to_int_clamped()
-
   <header>
     <h1>"Downhill Pays for Uphill"</h1>
     <p class="almanac">
@@ -15,7 +13,7 @@ pub view Masthead(on.help) {
       <span class="weather">
         <WeatherIcon weather={session.town.weather}/>{session.town.weather.label}
       </span>
-      <span class="time">{clock_time(@minute)}</span>
+      <span class="time">{clock_time(session.this_minute)}</span>
       <strong class="cash" class.danger={session.cash < 0}>{dollars(session.cash)}</strong>
     </p>
     <div class="controls">

@@ -69,7 +69,6 @@ fn Game.is_today(self, day: Day) -> Bool {
 pub fn Game.dawn(self) -> Day {
   claim @is_today(result) and result.minute == 0
   claim result.water.level == min(@water, result.water.capacity)
-  claim result.arrivals == @town().arrivals()
 
   reservoir = Reservoir(works.reservoir_capacity(@built), @water)
   Day(works.rig(@built), reservoir, @weather().spring, @town().arrivals(), bookings: @bookings())
@@ -162,8 +161,6 @@ pub fn Game.end_day(edit self, day: Day) -> List<Goal> {
     spec is_due = goal.is_met_by(Report(day).whole_day, old @run) and not (old @goals_met).has(goal)
     result.count_of(goal) == Int(is_due)
   }
-
-  claim every goal in result { not (old @goals_met).has(goal) }
 
   // The run grows on a day that carries every load, and any other day ends it.
   spec is_full_day = every cargo: Cargo { day.has_carried(cargo) }

@@ -8,8 +8,8 @@ import ./layout { Car, Pose, foot, on_track, pose, slope, top, trip_under_way }
 // The rails run on below the lower platform, for the tank that hangs under a car.
 const rail_start = -0.3
 
-pub view Railway(day: Day, clock: F64) {
-  live waiting = day.cargo_waiting(clock.floor().to_int_clamped() / 60)
+pub view Railway(day: Day, clock: F64, hour: Int) {
+  live waiting = day.cargo_waiting(hour)
 
   <Platforms/>
   <Waterworks water={day.water}/>

@@ -7,8 +7,8 @@ import ./hillside { Hillside, Sea }
 import ./railway { Railway }
 import ./sky { Rain, Sky }
 
-// `clock` is in minutes since opening time.
-pub view Scene(town: Town, day: Day, clock: F64) {
+// `clock` is in minutes since opening time, and `hour` is the one that it's in.
+pub view Scene(town: Town, day: Day, clock: F64, hour: Int) {
   // The light changes only once a minute, since that restyles the whole picture.
   live minute = day.minute
 
@@ -23,7 +23,7 @@ pub view Scene(town: Town, day: Day, clock: F64) {
     <Hillside regulars={town.habits.total_regulars()}/>
     <Attractions built={town.built}/>
     <Stairs day={day} clock={clock}/>
-    <Railway day={day} clock={clock}/>
+    <Railway day={day} clock={clock} hour={hour}/>
     <Sea/>
     if town.weather == :rain { <Rain/> }
   </svg>
