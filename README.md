@@ -42,7 +42,7 @@ One rule is checked as the game runs. Each night checks that the day is over, an
 
 ### What is only tested
 
-Every other rule below is only tested, apart from what's said of killed browsers, older builds, high-contrast colors and Undo's 1,000 steps, which was seen by hand. So are these:
+The rules below that aren't marked as proved are only tested. A few limits have only been seen by hand, which are those of Undo, a killed browser, an older build and high-contrast colors.
 
 - All that the proofs take as given is tested, and each goal is tried at its target and one short of it.
 - Only tests show that the page gives the rules the right day, hour and timetable, and so which hours count as over. The same goes for the day's being given the return tank that you've built and the loads that you've booked, and for all that the page draws and saves, including what the charts and the operator say of a shortage.
