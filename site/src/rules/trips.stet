@@ -111,52 +111,42 @@ pub fn plan_trip(
     not outweighs(total_kg(trip.down), rising_kg, rig.margin_kg)
   }
 
+  most_kg = rig.heaviest_lift_kg(water, top)
   down = rig.boarding(top)
-  if waiting is not none and ballasted(rig, water, departure, down, [], waiting) is some(haul) {
-    return haul
-  }
+  cargo = if waiting is some(offered) and offered.kg <= most_kg { waiting } else { none }
+  up = if cargo is none { front_within(rig.boarding(foot), most_kg) } else { foot[..0] }
+  if most_kg < 0 or (down.is_empty() and up.is_empty() and cargo is none) { return none }
 
-  for count in reverse 0..=min(rig.places, foot.size) {
-    if ballasted(rig, water, departure, down, foot[..count], none) is some(trip) { return trip }
-  }
-
-  none
-}
-
-// Those at the front of a queue for whom a car has places.
-fn Rig.boarding(self, queue: [Rider]) -> [Rider] { queue[..min(@places, queue.size)] }
-
-fn Rig.most_poured(self, water: Reservoir) -> Int { min(@tank, water.level) }
-
-// The trip that carries just these, with the water that it needs or can bring back. It's none if
-// there's nothing to carry, or too little water.
-fn ballasted(
-  rig: Rig,
-  water: Reservoir,
-  departure: Departure,
-  down: [Rider],
-  up: [Rider],
-  cargo: Cargo?,
-) -> Trip? {
-  proved require every rider in down { rider.will_ride(departure.down_fare, departure.minute) }
-  proved require every rider in up { rider.will_ride(departure.up_fare, departure.minute) }
-  proved require cargo is none or up.is_empty()
-
-  if down.is_empty() and up.is_empty() and cargo is none { return none }
   (down_kg, up_kg) = (total_kg(down), total_kg(up) + (cargo?.kg else 0))
   poured = buckets_needed(down_kg, up_kg, rig.margin_kg)
-  if poured > rig.most_poured(water) { return none }
-
   spare = buckets_to_spare(down_kg, up_kg, rig.margin_kg)
   returned = min(spare, min(rig.return_tank, water.room()))
   Trip { departure, down, up, cargo, margin_kg: rig.margin_kg, poured, returned }
 }
 
-// How much heavier the descending car would have to be, with all the water that it could take.
+// Those at the front of a queue for whom a car has places.
+fn Rig.boarding(self, queue: [Rider]) -> [Rider] { queue[..min(@places, queue.size)] }
+
+// The most that the rising car can carry, against those who board at the top and all the water that
+// their car could take. It's negative if they can't even make up the margin.
+fn Rig.heaviest_lift_kg(self, water: Reservoir, top: [Rider]) -> Int {
+  total_kg(@boarding(top)) + min(@tank, water.level) * bucket_kg - @margin_kg
+}
+
+// As many from the front of a queue as weigh no more than this.
+fn front_within(queue: [Rider], most_kg: Int) -> [Rider] {
+  for count in reverse 1..=queue.size {
+    if total_kg(queue[..count]) <= most_kg { return queue[..count] }
+  }
+
+  queue[..0]
+}
+
+// How much heavier the descending car would have to be to lift this load.
 pub fn kg_short_for(cargo: Cargo, rig: Rig, water: Reservoir, top: [Rider]) -> Int {
   claim (result > 0) == not can_lift(cargo, rig, water.level, top)
 
-  cargo.kg + rig.margin_kg - total_kg(rig.boarding(top)) - rig.most_poured(water) * bucket_kg
+  cargo.kg - rig.heaviest_lift_kg(water, top)
 }
 
 // Whether a whole tankful would have carried someone whom `trip` leaves in these queues.
