@@ -28,25 +28,23 @@ pub view Lane(setting: Setting, edit chosen: Hour) {
     on.finish={focus_in_place(value, @chosen)}
   >
     <div class="zero" style.bottom="{height_of(setting, 0)}%"></div>
-    for hour in 0..hour_count {
-      <Bar setting={setting} hour={hour} chosen={edit @chosen}/>
-    }
+    <Bars setting={setting} chosen={edit @chosen}/>
   </Surface>
 }
 
-// One hour of a lane. Only the chosen hour is a stop for Tab, and the arrow keys reach the others.
-view Bar(setting: Setting, hour: Hour, edit chosen: Hour) {
-  live value = session.current.timetable.get(setting, hour)
-
+// Only the chosen hour is a stop for Tab, and the arrow keys reach the others.
+// The bars share one view, since a view for each makes a drag measurably slower.
+view Bars(setting: Setting, edit chosen: Hour) {
   fn choose(wanted: Int) {
     @chosen = wanted.clamp(0, hour_count - 1)
     Window.focus("set-{setting.name}-{@chosen}")
   }
 
-  fn press(key: KeyEvent) {
+  fn press(key: KeyEvent, hour: Hour) {
+    value = session.current.timetable.get(setting, hour)
     match key.key {
-      "ArrowUp" => session.set(setting, hour, @value + setting.step)
-      "ArrowDown" => session.set(setting, hour, @value - setting.step)
+      "ArrowUp" => session.set(setting, hour, value + setting.step)
+      "ArrowDown" => session.set(setting, hour, value - setting.step)
       "ArrowLeft" => choose(hour - 1)
       "ArrowRight" => choose(hour + 1)
       else => return
@@ -55,31 +53,34 @@ view Bar(setting: Setting, hour: Hour, edit chosen: Hour) {
     key.prevent_default()
   }
 
-  <div
-    id="set-{setting.name}-{hour}"
-    class="hour"
-    class.chosen={hour == @chosen}
-    class.booked={session.bookings.at(hour) is not none}
-    role="slider"
-    tabindex={if hour == @chosen { 0 } else { -1 }}
-    aria-label="{setting.label} at {clock_time(hour * 60)}"
-    aria-orientation="vertical"
-    aria-valuemin={setting.lowest}
-    aria-valuemax={setting.highest}
-    aria-valuenow={@value}
-    aria-valuetext={setting_value(setting, @value)}
-    aria-readonly={hour < session.this_hour}
-    on.keydown={press(event)}
-  >
+  for hour in 0..hour_count {
+    value = session.current.timetable.get(setting, hour)
     <div
-      class="bar"
-      class.paid={@value < 0}
-      style.bottom="{height_of(setting, min(@value, 0))}%"
-      style.top="{100.0 - height_of(setting, max(@value, 0))}%"
+      id="set-{setting.name}-{hour}"
+      class="hour"
+      class.chosen={hour == @chosen}
+      class.booked={session.bookings.at(hour) is not none}
+      role="slider"
+      tabindex={if hour == @chosen { 0 } else { -1 }}
+      aria-label="{setting.label} at {clock_time(hour * 60)}"
+      aria-orientation="vertical"
+      aria-valuemin={setting.lowest}
+      aria-valuemax={setting.highest}
+      aria-valuenow={value}
+      aria-valuetext={setting_value(setting, value)}
+      aria-readonly={hour < session.this_hour}
+      on.keydown={press(event, hour)}
     >
-      <span>{signed(@value)}</span>
+      <div
+        class="bar"
+        class.paid={value < 0}
+        style.bottom="{height_of(setting, min(value, 0))}%"
+        style.top="{100.0 - height_of(setting, max(value, 0))}%"
+      >
+        <span>{signed(value)}</span>
+      </div>
     </div>
-  </div>
+  }
 }
 
 // `Window.focus` would scroll a bar that's near the window's edge away from the pointer.
